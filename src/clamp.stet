@@ -1,0 +1,102 @@
+// Clamps one file, if it has settled. This is the only module that changes anything on the disk.
+import file_details
+import io
+import system { FsError }
+import ./times { Epoch }
+import ./tree { Snapshot }
+
+pub data Rules { epoch: Epoch, quiet: Duration }
+
+// A file that's serving its quiet interval. It already looked like `file` at the time `since`, and
+// `is_open` says that the last attempt found a writer.
+pub data Wait { file: Snapshot, since: MonotonicTime, is_open: Bool = false }
+
+pub fn Wait.is_over(self, now: MonotonicTime, quiet: Duration) -> Bool { now - @since >= quiet }
+
+// Why a settled file that needs a clamp didn't get one.
+pub type Problem = writers_unknown | not_kept | refused(FsError)
+
+pub type Verdict =
+  | clamped
+  | already_early
+  | special  // It's a pipe, a socket or a device.
+  | failed(Problem)
+
+pub type Outcome = gone | waiting(Wait) | settled(Snapshot, Verdict)
+
+// Clamps the file at the relative path `name` if it may, and says what became of it.
+pub fn attempt(top: io.Folder, name: Str, wait: Wait, rules: Rules) -> Outcome {
+  // One handle on the parent serves every step, so all of them are about the same folder.
+  top.with_parent(name, (folder, base) => attempt_in(folder, base, wait, rules)) catch e {
+    if tree.is_gone(e) { :gone } else { :settled(wait.file, :failed(:refused(e.reason))) }
+  }
+}
+
+fn attempt_in(folder: io.Folder, name: Str, wait: Wait, rules: Rules) -> Outcome {
+  // Each time is lowered to the epoch or kept, and a file that's early isn't touched.
+  claim before file_details.set_metadata(_, target, _, modified, accessed, _, _) {
+    target == name
+      and last tree.look(_, name) returned some(file)
+      and file.times.are_late(rules.epoch)
+      and modified is some(new_modified)
+      and accessed is some(new_accessed)
+      and times.is_clamp_of(new_modified, file.times.modified, rules.epoch)
+      and times.is_clamp_of(new_accessed, file.times.accessed, rules.epoch)
+  }
+
+  // Nothing but the times is ever set.
+  claim before file_details.set_metadata(_, _, mode, _, _, user, group) {
+    mode is none and user is none and group is none
+  }
+
+  // The system has just said that the file has no writer. A link can't be opened at all.
+  claim before file_details.set_metadata(_, _, _, _, _, _, _) {
+    (last io.Folder.is_open_for_writing(_, name) returned some(false))
+      or (last tree.look(_, name) returned some(file) and file.kind is :link)
+  }
+
+  // The whole quiet interval has passed, and it's still the same file, with the same ctime.
+  claim before file_details.set_metadata(_, _, _, _, _, _, _) {
+    (last Clock.monotonic returned now and now - wait.since >= rules.quiet)
+      and (last tree.look(_, name) returned some(file)
+        and file.id == wait.file.id
+        and file.changed == wait.file.changed)
+  }
+
+  // A file only counts as done if the last look at it found early times.
+  claim if succeeds and result is :settled(file, :clamped | :already_early) {
+    not file.times.are_late(rules.epoch) and last tree.look(_, name) returned some(file)
+  }
+
+  // The clock is read before the look, so that the two looks span the whole interval.
+  if not wait.is_over(Clock.monotonic(), rules.quiet) { return :waiting(wait) }
+  file = tree.look(folder, name) else return :gone
+  if not file.is_unchanged_since(wait.file) { return wait_again(file) }
+  if file.kind is not (:file | :link) { return :settled(file, :special) }
+
+  has_writer = if file.kind is :link { some(false) } else { folder.is_open_for_writing(name) }
+  if has_writer is some(true) { return wait_again(file, is_open: true) }
+
+  // A write through a memory map may leave no trace, so it's only quiet from its close onward.
+  if wait.is_open { return wait_again(file) }
+  if not file.times.are_late(rules.epoch) { return :settled(file, :already_early) }
+  if has_writer is none { return :settled(file, :failed(:writers_unknown)) }
+
+  lowered = file.times.clamped(rules.epoch)
+  file_details.set_metadata(folder, name, modified: lowered.modified, accessed: lowered.accessed)
+
+  clamped = tree.look(folder, name) else return :gone
+  if not clamped.times.are_late(rules.epoch) { return :settled(clamped, :clamped) }
+
+  // A disk that can't store the epoch, such as FAT before 1980, reports no error. If the times did
+  // move, another program may have got in after the clamp.
+  if clamped.times == file.times {
+    :settled(clamped, :failed(:not_kept))
+  } else {
+    wait_again(clamped)
+  }
+}
+
+fn wait_again(file: Snapshot, is_open: Bool = false) -> Outcome {
+  :waiting(Wait { file, since: Clock.monotonic(), is_open })
+}
