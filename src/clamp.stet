@@ -19,7 +19,8 @@ pub type Problem = writers_unknown | not_kept | refused(FsError)
 pub type Verdict =
   | clamped
   | already_early
-  | special  // It's a pipe, a socket or a device.
+  | unchanged  // It was there before the run, and nothing has changed it.
+  | special    // It's a pipe, a socket or a device.
   | failed(Problem)
 
 pub type Outcome = gone | waiting(Wait) | settled(Snapshot, Verdict)

@@ -1,0 +1,100 @@
+// Keeps track of which files are waiting to settle, and what became of the others. It uses no
+// ports.
+import system { FileTime }
+import ./clamp { Outcome, Rules, Verdict, Wait }
+import ./times { Epoch }
+import ./tree { FileId, Snapshot }
+
+// A file that needs nothing more for as long as it looks like `file`.
+pub data Done { file: Snapshot, verdict: Verdict }
+
+// Whether the verdict is still true of a file that now looks like `current`. It isn't if a read has
+// raised the access time of a file that was early.
+fn Done.covers(self, current: Snapshot, epoch: Epoch) -> Bool {
+  claim if result { current.id == @file.id and current.changed == @file.changed }
+  claim if result and @verdict is :clamped | :already_early { not current.times.are_late(epoch) }
+
+  has_to_be_early = @verdict is :clamped | :already_early
+  current.is_unchanged_since(@file) and not (has_to_be_early and current.times.are_late(epoch))
+}
+
+// The keys are paths relative to the top of the tree.
+pub type Ledger {
+  pub readonly rules: Rules,
+  pub readonly waiting: Map<Text, Wait> = Map(),
+  pub readonly done: Map<Text, Done> = Map(),
+  // The modification time that each clamp left. With it, a clamped file still counts as clamped
+  // after a rename, or under a second name.
+  clamps: Map<FileId, FileTime> = Map(),
+}
+  // No file is counted twice.
+  claim every name, _ in @waiting { not @done.has(name) }
+
+// `existing` has the files that were there before the run.
+pub fn Ledger.new(rules: Rules, existing: Map<Text, Snapshot>) -> Ledger {
+  var done = Map<Text, Done>()
+  for name, file in existing { done[name] = Done { file, verdict: :unchanged } }
+
+  Ledger { rules, done }
+}
+
+pub fn Ledger.is_settled(self) -> Bool { @waiting.is_empty() }
+
+// The files whose quiet interval is over.
+pub fn Ledger.due(self, now: MonotonicTime) -> List<Text> {
+  @waiting.filter_map((name, wait) => if wait.is_over(now, @rules.quiet) { name } else { none })
+}
+
+// Starts a file's quiet interval, whatever was known of it. `now` has to be read after the look.
+pub fn Ledger.restart(edit self, name: Str, file: Snapshot, now: MonotonicTime) {
+  claim @waiting.get(name) == Wait { file, since: now }
+
+  @record(name, :waiting(Wait { file, since: now }))
+}
+
+// Starts a file's quiet interval if this look shows anything new.
+pub fn Ledger.observe(edit self, name: Str, file: Snapshot, now: MonotonicTime) {
+  claim @accounts_for(name, file)
+
+  is_known = if @waiting.get(name) is some(wait) {
+    file.is_unchanged_since(wait.file)
+  } else {
+    @done.get(name) is some(done) and done.covers(file, @rules.epoch)
+  }
+
+  if not is_known { @restart(name, file, now) }
+}
+
+// Observes a listing of the whole tree, and forgets the files that aren't in it.
+pub fn Ledger.observe_all(edit self, files: Map<Text, Snapshot>, now: MonotonicTime) {
+  claim every name, file in files { @accounts_for(name, file) }
+
+  @waiting.retain((name, _) => files.has(name))
+  @done.retain((name, _) => files.has(name))
+  for name, file in files { @observe(name, file, now) }
+}
+
+pub fn Ledger.record(edit self, name: Str, outcome: Outcome) {
+  _ = @waiting.swap_remove(name)
+  _ = @done.swap_remove(name)
+  match outcome {
+    :gone => {}
+    :waiting(wait) => @waiting[name] = wait
+    :settled(file, verdict) => {
+      if verdict is :clamped { @clamps[file.id] = file.times.modified }
+      was_clamped = verdict is :already_early and @clamps.get(file.id) == file.times.modified
+      @done[name] = Done { file, verdict: if was_clamped { :clamped } else { verdict } }
+    }
+  }
+}
+
+// The file is waiting, or else it hasn't changed since its verdict, and is early if that says so.
+spec fn Ledger.accounts_for(self, name: Str, file: Snapshot) -> Bool {
+  if @done.get(name) is some(done) {
+    file.id == done.file.id
+      and file.changed == done.file.changed
+      and (done.verdict is not (:clamped | :already_early) or not file.times.are_late(@rules.epoch))
+  } else {
+    @waiting.has(name)
+  }
+}
