@@ -1,0 +1,69 @@
+// What the tool says at the end of a run, and the code that it exits with.
+import io
+import ./clamp { Problem, Verdict, Wait }
+import ./ledger { Ledger }
+
+// The exit code for a failure of this tool's own, as in env and timeout.
+pub const own_failure: u8 = 125
+
+// `unreadable` has the parts of the tree that the last listing couldn't look at.
+pub fn exit_code(build_code: u8, files: Ledger, unreadable: [io.Error]) -> u8 {
+  claim if build_code != 0 { result == build_code }
+  claim if build_code == 0 {
+    (result == 0)
+      == (files.waiting.is_empty()
+        and unreadable.is_empty()
+        and every _, done in files.done { done.verdict is not :failed(_) })
+  }
+
+  if build_code != 0 { return build_code }
+  has_failed = files.done.any((_, done) => done.verdict is :failed(_))
+  if files.is_settled() and unreadable.is_empty() and not has_failed { 0 } else { own_failure }
+}
+
+// A line for each file that may still have late times, and then the totals.
+pub fn lines(files: Ledger, unreadable: [io.Error]) -> List<LogLine> {
+  var report = List<LogLine>()
+  for name in files.waiting.keys().sorted() {
+    report.push("still busy: {name}: {describe_wait(files.waiting[name])}")
+  }
+
+  failures = files.done.filter_map((name, done) => {
+    if done.verdict is :failed(problem) { (name, problem) } else { none }
+  })
+
+  for (name, problem) in failures.sorted_by(failure => failure.0[..]) {
+    report.push("failed: {name}: {describe_problem(problem)}")
+  }
+
+  for failure in unreadable { report.push("failed: {failure}") }
+
+  report.push(totals(files, failed: failures.size + unreadable.size))
+  report
+}
+
+fn totals(files: Ledger, failed: Int) -> LogLine {
+  early = count(files, :already_early)
+  unchanged = count(files, :unchanged)
+  special = count(files, :special)
+  skipped: LogLine = "{early + unchanged + special} skipped"
+  reasons: LogLine = "{early} already early, {unchanged} unchanged, {special} special"
+  busy = files.waiting.size
+  "{count(files, :clamped)} clamped, {skipped} ({reasons}), {busy} still busy, {failed} failed"
+}
+
+fn count(files: Ledger, verdict: Verdict) -> Int {
+  files.done.count((_, done) => done.verdict == verdict)
+}
+
+fn describe_wait(wait: Wait) -> LogLine {
+  if wait.is_open { "it's open for writing" } else { "it hasn't been quiet for long enough" }
+}
+
+fn describe_problem(problem: Problem) -> LogLine {
+  match problem {
+    :writers_unknown => "the system can't tell whether it's open for writing"
+    :not_kept => "the disk didn't keep the new times"
+    :refused(reason) => "{reason}"
+  }
+}
