@@ -1,0 +1,92 @@
+import file_details
+import system { Disks }
+import unix { FakeWatch }
+import ./clamp { Verdict }
+import ./helpers { at, disk_with, epoch, is_clamped, set_times, start_writing, top, write }
+
+with Fs, Disk, Disks, FileInfo, FileControl = disk_with(["out/old", "secrets/key"]),
+  Watch = FakeWatch.new()
+
+fn start() -> Follower { Follower.start("out", Rules { epoch, quiet: 2s }) }
+
+fn Follower.run_for(edit self, time: Duration) {
+  end = Clock.monotonic() + time
+  while Clock.monotonic() < end { @advance(@wait()) }
+}
+
+fn Follower.verdict(self, name: Str) -> Verdict? { @files.done.get(name)?.verdict }
+
+test "new files are clamped once, at any depth, and an old one is left alone" {
+  var follower = start()
+  top().make_folders("lib/deep")
+  for name in ["a", "lib/deep/b"] { write(name) }
+
+  follower.run_for(1.9s)
+  expect FileControl.set_times_in never called
+  follower.run_for(10s)
+  expect is_clamped("out/a") and is_clamped("out/lib/deep/b") and not is_clamped("out/old")
+  expect FileControl.set_times_in.calls.size == 2 and follower.files.is_settled()
+}
+
+test "a file is clamped again after it's rewritten or touched" {
+  var follower = start()
+  write("old")
+  follower.run_for(3s)
+  expect is_clamped("out/old")
+
+  if each(true, false) { write("old") } else { set_times("old", at(epoch + 9, epoch + 9)) }
+  follower.run_for(1.9s)
+  expect not is_clamped("out/old")
+  follower.run_for(1s)
+  expect is_clamped("out/old")
+}
+
+test "a file is clamped only after its writer closes it" {
+  var follower = start()
+  writer = start_writing("a")
+  follower.run_for(11s)
+  _ = take writer
+  follower.run_for(1.9s)
+  expect not is_clamped("out/a")
+  follower.run_for(1s)
+  expect is_clamped("out/a")
+  expect before FileControl.set_times_in(_, _, _, _) {
+    FileInfo.has_writer_in returned :yes and last FileInfo.has_writer_in returned :no
+  }
+}
+
+test "a file that's renamed is clamped under its new name" {
+  var follower = start()
+  write("a.tmp")
+  follower.run_for(each(1s, 5s))
+  top().rename("a.tmp", "a")
+  follower.run_for(3s)
+  expect is_clamped("out/a") and follower.verdict("a") == :clamped
+  expect follower.files.done.keys().sorted() == ["a", "old"]
+}
+
+test "two names of one file don't keep waking each other" {
+  var follower = start()
+  write("a")
+  file_details.make_hard_link("out/a", "out/b")
+  follower.run_for(7s)
+  expect follower.files.is_settled() and FileControl.set_times_in.calls.size == 1
+  expect follower.verdict("a") == :clamped and follower.verdict("b") == :clamped
+}
+
+test "nothing is clamped through a link to a folder" {
+  var follower = start()
+  file_details.make_symlink("../secrets", "out/link")
+  follower.run_for(1s)
+  follower.sweep()
+  follower.run_for(3s)
+  expect is_clamped("out/link") and not is_clamped("secrets/key")
+}
+
+test "when events are lost, a sweep finds the files" {
+  var follower = start()
+  Fs.files["out/unreported"] = []
+  follower.advance([Change { id: -1, kind: :events_lost }])
+  follower.run_for(3s)
+  expect is_clamped("out/unreported") and not is_clamped("out/old")
+}
