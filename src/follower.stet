@@ -36,7 +36,10 @@ pub fn Follower.start(path: Path, rules: Rules) -> Follower {
 
 // Waits briefly for changes, which the caller has to pass to `advance`. A cancel loses none.
 pub fn Follower.wait(edit self) -> List<Change> {
-  tasks.limit_waits(if @due.is_empty() { tick } else { 1ms }, () => @watch.next() else [])
+  tasks.limit_waits(if @due.is_empty() { tick } else { 1ms }, () => @watch.next() else []) catch _ {
+    _ = tasks.sleep(tick)
+    [Change { id: -1, kind: :events_lost }]
+  }
 }
 
 // Takes note of the changes, and clamps some of the files that are due.
