@@ -1,10 +1,11 @@
-// timeclamp [--epoch SECONDS] [--quiet DURATION] TREE
+// timeclamp [--epoch SECONDS] [--quiet DURATION] TREE [-- COMMAND...]
 //
 // Clamps the times of the files that are written in TREE, as each one settles.
 import cli
 import io
 import settings
 import sockets
+import ./build { Build }
 import ./clamp { Rules }
 import ./follower { Follower }
 import ./session
@@ -12,15 +13,17 @@ import ./summary
 import ./times { Epoch }
 
 // Lowers the times of each file that's written in TREE to the release epoch, once it's quiet and
-// closed. It watches until Ctrl-C.
+// closed. It runs COMMAND, which goes after --, and exits with its status. With no COMMAND, it
+// watches until Ctrl-C.
 data Options {
-  tree: cli.File,     // the build's output folder
-  epoch: Epoch?,      // the release time, in seconds since 1970 (default: $SOURCE_DATE_EPOCH)
-  quiet: Quiet = 1s,  // how long a file has to go unchanged before it's clamped
+  tree: cli.File,       // the build's output folder
+  command: List<Text>,  // the build, and its arguments
+  epoch: Epoch?,        // the release time, in seconds since 1970 (default: $SOURCE_DATE_EPOCH)
+  quiet: Quiet = 1s,    // how long a file has to go unchanged before it's clamped
 }
 
 Options is cli.Cli {
-  tree as "TREE", epoch as "--epoch SECONDS", quiet as "--quiet DURATION"
+  tree as "TREE", command as "COMMAND", epoch as "--epoch SECONDS", quiet as "--quiet DURATION"
 }
 
 type Quiet = Duration where it > 0s, "has to be more than 0s"
@@ -37,9 +40,17 @@ fn choose_epoch(option: Epoch?) -> Epoch {
 fn main() -> u8 {
   options = cli.read<Options>("timeclamp") catch e { return cli.report(e) }
   epoch = choose_epoch(options.epoch) catch e { return cli.report(e) }
+  rules = Rules { epoch, quiet: options.quiet }
 
   sockets.receive_signals([:int, :term, :hup], signals => {
-    session.run(Follower.start(options.tree.path(), Rules { epoch, quiet: options.quiet }), signals)
+    // The follower comes first, or it would take the build's first files for old ones.
+    follower = Follower.start(options.tree.path(), rules)
+    build = match options.command {
+      [] => Build.absent()
+      [program, ..] => Build.start(program, options.command[1..])
+    }
+
+    session.run(follower, build, signals)
   }) catch e {
     io.report(summary.own_failure, "timeclamp: {e}")
   }

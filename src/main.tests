@@ -1,9 +1,18 @@
 // These tests run the real main with a fake disk and simulated time, while a task plays the build.
+import exec { FakeExec, FakeStreams, Script, Scripts }
 import sockets { FakeSignals }
 import system { Disks, FakeEnv, FakeLog }
 import tasks
-import unix { FakeWatch }
+import unix { FakeTerminal, FakeWatch, Terminal }
 import ./helpers { at, disk_with, epoch, is_clamped, set_times, start_writing, times_of, write }
+
+fn commands() -> FakeExec {
+  var fake = FakeExec.new()
+  fake.register("make", Script { steps: [:sleep(10s)] })
+  fake.register("make", Script { steps: [:sleep(10s)], code: 3 }, ["broken"])
+  fake.register("notes.txt", Script { runnable: false })
+  fake
+}
 
 with Env = FakeEnv {
   vars: Map.of_pairs([("SOURCE_DATE_EPOCH", "{epoch}")]),
@@ -11,6 +20,9 @@ with Env = FakeEnv {
 },
   Fs, Disk, Disks, FileInfo, FileControl = disk_with(["out/old", "secrets/key"]),
   Watch = FakeWatch.new(),
+  Exec, Scripts = commands(),
+  Net = FakeStreams.new(),
+  Terminal = FakeTerminal.new(),
   Signals = FakeSignals.new(),
   Log = FakeLog.new()
 
@@ -81,3 +93,57 @@ test "there has to be an epoch" {
 }
 
 test "a tree that's a file is refused" { expect run("out/old") == 125 and has_logged("out/old") }
+
+test "it clamps while the build runs, and exits with the build's status" {
+  (target, expected) = each(("all", u8(0)), ("broken", u8(3)))
+  code = run_beside("out -- make -j4 {target}", () => {
+    write("first")
+    pause(8.9s)
+    expect is_clamped("out/first")
+    write("last")
+  })
+
+  expect code == expected and is_clamped("out/last") and has_logged("2 clamped")
+  expect Exec.calls == [["make", "-j4", "{target}"]]
+}
+
+test "it waits for a writer that outlives the build" {
+  code = run_beside("out make", () => {
+    _writer = start_writing("late")
+    pause(1h)
+    expect FileControl.set_times_in never called
+  })
+
+  expect code == 0 and is_clamped("out/late")
+}
+
+test "a file that's rewritten while another is awaited is clamped again" {
+  code = run_beside("out make", () => {
+    write("a")
+    _writer = start_writing("late")
+    pause(1m)
+    expect is_clamped("out/a")
+    write("a")
+  })
+
+  expect code == 0 and is_clamped("out/a") and has_logged("2 clamped")
+}
+
+test "a signal goes to the build, and what it wrote is still clamped" {
+  Signals.after(1.5s, :term)
+  expect run_beside("out make", () => write("a")) == 128 + 15
+  expect Exec.signals == [:term] and is_clamped("out/a")
+}
+
+test "Ctrl-C is only passed on if no terminal has sent it to the build" {
+  is_at_terminal = each(true, false)
+  Terminal.is_terminal.answer_next(is_at_terminal)
+  Terminal.is_terminal.answer_next(is_at_terminal)
+  Signals.after(1s, :int)
+  expect run("out make") == if is_at_terminal { 0 } else { 128 + 2 }
+}
+
+test "a command that can't be run has a shell's exit code" {
+  expect run("out nonesuch") == 127 and has_logged("can't run nonesuch")
+  expect run("out notes.txt") == 126 and has_logged("can't run notes.txt")
+}

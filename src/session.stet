@@ -1,19 +1,23 @@
-// The event loop. It follows the tree until it's told to stop, and then until every file settles.
+// The event loop. It follows the tree until the build ends, or with no build until a signal
+// arrives, and then until every file has settled.
 import sockets { SignalQueue }
 import tasks
+import ./build { Build }
 import ./follower { Follower }
 import ./summary
 
 type Session {
   follower: Follower,
-  // A signal has arrived during the present stage.
+  build: Build,
+  build_code: u8? = none,
+  // A signal has arrived during the present stage, and there was no build to pass it to.
   is_interrupted: Bool = false,
 }
 
 // Prints the summary, and returns the exit code.
-pub fn run(take follower: Follower, signals: SignalQueue) -> u8 {
-  var session = Session { follower }
-  while not session.is_interrupted { session.step(signals) }
+pub fn run(take follower: Follower, take build: Build, signals: SignalQueue) -> u8 {
+  var session = Session { follower, build }
+  while session.build_code is none and not session.is_interrupted { session.step(signals) }
 
   session.is_interrupted = false
   session.settle(signals)
@@ -22,7 +26,8 @@ pub fn run(take follower: Follower, signals: SignalQueue) -> u8 {
     Log.line("timeclamp: {line}")
   }
 
-  summary.exit_code(0, session.follower.files, session.follower.unreadable)
+  build_code = session.build_code else 0  // With no build, only the files decide.
+  summary.exit_code(build_code, session.follower.files, session.follower.unreadable)
 }
 
 // Goes on until a sweep of the whole tree finds nothing to do, or a signal arrives.
@@ -41,7 +46,12 @@ fn Session.settle(edit self, signals: SignalQueue) {
 }
 
 fn Session.step(edit self, signals: SignalQueue) {
-  (changes, signal) = tasks.race(() => @follower.wait(), () => signals.next())
-  if signal is not none { @is_interrupted = true }
+  (changes, received) = tasks.cancel_when_with(
+    edit @build,
+    () => tasks.race(() => @follower.wait(), () => signals.next()),
+    (edit build) => build.wait(),
+  )
+  if received is some(signal) and not @build.pass_on(signal) { @is_interrupted = true }
+  if @build.take_exit_code() is some(code) { @build_code = code }
   @follower.advance(changes)
 }

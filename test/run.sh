@@ -26,3 +26,42 @@ eventually is_clamped watched/a
 kill -TERM $tool
 wait $tool || fail "the watch exited with $?"
 grep -q '1 clamped, 0 skipped' err || fail "wrong summary"
+
+# Runs the tool on a new tree `out`, with a shell line as the build, and checks the exit code.
+build() {
+  rm -rf out && mkdir out
+  code=0
+  timeout 120 "$PROGRAM" --quiet 50ms out -- sh -c "$2" 2> err || code=$?
+  [ "$code" = "$1" ] || fail "$2: expected exit code $1, but got $code"
+}
+
+expect_clamped() { for file in "$@"; do is_clamped "$file" || fail "$file isn't clamped"; done; }
+expect_late() { [ "$(stat -c %Y "$1")" -gt 1000000000 ] || fail "$1 was clamped"; }
+
+# The build's status, streams and descriptors.
+build 7 'echo > out/a; exit 7'
+expect_clamped out/a
+build 137 'kill -KILL $$'
+[ "$(echo in | build 0 'cat; echo three >&3' 3>&1)" = "$(printf 'in\nthree')" ] || fail "lost a stream"
+
+# Odd names, an early file, a named pipe, and links that lead out.
+mkdir outside
+echo > outside/file
+build 0 'cd out; mkdir -p a/b; touch a/b/c "$(printf "x\377\ny")"; touch -d @5 early; mkfifo pipe
+  ln -s ../outside/file link; ln -s ../outside folder_link; ln -s nowhere dangling'
+expect_clamped out/a/b/c out/x* out/link out/folder_link out/dangling
+[ "$(stat -c '%Y %X' out/early)" = '5 5' ] || fail "an early file was raised"
+expect_late outside/file
+expect_late outside
+grep -q '5 clamped, 2 skipped (1 already early, 0 unchanged, 1 special)' err || fail "wrong summary"
+
+# A writer outlives the build, and notes the file's time just before it closes it.
+build 0 'exec 3> out/slow; echo text >&3; (sleep 1; stat -c %Y out/slow > seen) &'
+[ "$(cat seen)" -gt 1000000000 ] || fail "a file was clamped while it was open"
+expect_clamped out/slow
+
+# After its clamp, one file is read and one is written through a name outside. No watch sees those.
+build 0 'echo text > out/read; echo > out/linked; ln out/linked alias
+  until [ "$(stat -c %Y out/read out/linked | uniq)" = 1000000000 ]; do sleep 0.1; done
+  cat out/read > /dev/null; echo >> alias'
+expect_clamped out/read out/linked
