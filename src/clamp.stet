@@ -3,9 +3,14 @@ import file_details
 import io
 import system { FsError }
 import ./times { Epoch }
-import ./tree { Snapshot }
+import ./tree { FileId, Snapshot }
 
-pub data Rules { epoch: Epoch, quiet: Duration }
+pub data Rules {
+  epoch: Epoch,
+  quiet: Duration,
+  // The files that this process holds open for writing. A wait for one of them would never end.
+  own_outputs: List<FileId> = [],
+}
 
 // A file that's serving its quiet interval. It already looked like `file` at the time `since`, and
 // `is_open` says that the last attempt found a writer.
@@ -14,7 +19,7 @@ pub data Wait { file: Snapshot, since: MonotonicTime, is_open: Bool = false }
 pub fn Wait.is_over(self, now: MonotonicTime, quiet: Duration) -> Bool { now - @since >= quiet }
 
 // Why a settled file that needs a clamp didn't get one.
-pub type Problem = writers_unknown | not_kept | refused(FsError)
+pub type Problem = writers_unknown | own_output | not_kept | refused(FsError)
 
 pub type Verdict =
   | clamped
@@ -74,6 +79,7 @@ fn attempt_in(folder: io.Folder, name: Str, wait: Wait, rules: Rules) -> Outcome
   file = tree.look(folder, name) else return :gone
   if not file.is_unchanged_since(wait.file) { return wait_again(file) }
   if file.kind is not (:file | :link) { return :settled(file, :special) }
+  if rules.own_outputs.has(file.id) { return :settled(file, :failed(:own_output)) }
 
   has_writer = if file.kind is :link { some(false) } else { folder.is_open_for_writing(name) }
   if has_writer is some(true) { return wait_again(file, is_open: true) }

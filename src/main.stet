@@ -1,4 +1,4 @@
-// timeclamp [--epoch SECONDS] [--quiet DURATION] TREE [-- COMMAND...]
+// timeclamp [--epoch SECONDS] [--quiet DURATION] [--max-wait DURATION] TREE [-- COMMAND...]
 //
 // Clamps the times of the files that are written in TREE, as each one settles.
 import cli
@@ -11,6 +11,7 @@ import ./follower { Follower }
 import ./session
 import ./summary
 import ./times { Epoch }
+import ./tree { FileId }
 
 // Lowers the times of each file that's written in TREE to the release epoch, once it's quiet and
 // closed. It runs COMMAND, which goes after --, and exits with its status. With no COMMAND, it
@@ -20,13 +21,19 @@ data Options {
   command: List<Text>,  // the build, and its arguments
   epoch: Epoch?,        // the release time, in seconds since 1970 (default: $SOURCE_DATE_EPOCH)
   quiet: Quiet = 1s,    // how long a file has to go unchanged before it's clamped
+  max_wait: MaxWait?,   // how long to wait for files to settle at the end (default: no limit)
 }
 
 Options is cli.Cli {
-  tree as "TREE", command as "COMMAND", epoch as "--epoch SECONDS", quiet as "--quiet DURATION"
+  tree as "TREE"
+  command as "COMMAND"
+  epoch as "--epoch SECONDS"
+  quiet as "--quiet DURATION"
+  max_wait as "--max-wait DURATION"
 }
 
 type Quiet = Duration where it > 0s, "has to be more than 0s"
+type MaxWait = Duration where it >= 0s, "can't be negative"
 
 fn choose_epoch(option: Epoch?) -> Epoch {
   if option is some(epoch) { return epoch }
@@ -37,10 +44,20 @@ fn choose_epoch(option: Epoch?) -> Epoch {
   seconds else fail cli.invalid("timeclamp", "--epoch or SOURCE_DATE_EPOCH is needed")
 }
 
+// The files that standard output and standard error lead to. Without /proc, they can't be known.
+fn own_outputs() -> List<FileId> {
+  output = io.stat("/dev/stdout") catch _ { none }
+  errors = io.stat("/dev/stderr") catch _ { none }
+  [output, errors].filter_map(stat => stat.map(file => FileId {
+    device: file.device,
+    inode: file.inode,
+  }))
+}
+
 fn main() -> u8 {
   options = cli.read<Options>("timeclamp") catch e { return cli.report(e) }
   epoch = choose_epoch(options.epoch) catch e { return cli.report(e) }
-  rules = Rules { epoch, quiet: options.quiet }
+  rules = Rules { epoch, quiet: options.quiet, own_outputs: own_outputs() }
 
   sockets.receive_signals([:int, :term, :hup], signals => {
     // The follower comes first, or it would take the build's first files for old ones.
@@ -50,7 +67,7 @@ fn main() -> u8 {
       [program, ..] => Build.start(program, options.command[1..])
     }
 
-    session.run(follower, build, signals)
+    session.run(follower, build, options.max_wait, signals)
   }) catch e {
     io.report(summary.own_failure, "timeclamp: {e}")
   }

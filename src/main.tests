@@ -147,3 +147,28 @@ test "a command that can't be run has a shell's exit code" {
   expect run("out nonesuch") == 127 and has_logged("can't run nonesuch")
   expect run("out notes.txt") == 126 and has_logged("can't run notes.txt")
 }
+
+test "a long wait is explained once" {
+  code = run_beside("out make", () => {
+    _writer = start_writing("log")
+    pause(1m)
+  })
+
+  expect code == 0 and Log.lines.size == 2
+  expect Log.lines[0] == "timeclamp: waiting for 1 to settle, such as log: it's open for writing"
+}
+
+test "--max-wait counts from the build's end, and what's busy by then isn't touched" {
+  code = run_beside("--max-wait 30s out make", () => {
+    _writer = start_writing("open")
+    for half_seconds in 2..100 {
+      write("restless")
+      if half_seconds == 76 { write("done") }
+      if half_seconds == 81 { expect has_logged("1 clamped") }
+      pause(0.5s)
+    }
+  })
+
+  expect code == 125 and is_clamped("out/done") and FileControl.set_times_in.calls.size == 1
+  expect has_logged("still busy: restless: it hasn't been quiet") and has_logged("2 still busy")
+}

@@ -6,21 +6,30 @@ import ./build { Build }
 import ./follower { Follower }
 import ./summary
 
+// How long the tool waits in silence, beyond the quiet interval, before it says what for.
+const patience = 5s
+
 type Session {
   follower: Follower,
   build: Build,
   build_code: u8? = none,
   // A signal has arrived during the present stage, and there was no build to pass it to.
   is_interrupted: Bool = false,
+  has_explained_wait: Bool = false,
 }
 
 // Prints the summary, and returns the exit code.
-pub fn run(take follower: Follower, take build: Build, signals: SignalQueue) -> u8 {
+pub fn run(
+  take follower: Follower,
+  take build: Build,
+  max_wait: Duration?,
+  signals: SignalQueue,
+) -> u8 {
   var session = Session { follower, build }
   while session.build_code is none and not session.is_interrupted { session.step(signals) }
 
   session.is_interrupted = false
-  session.settle(signals)
+  session.settle(max_wait, signals)
 
   for line in summary.lines(session.follower.files, session.follower.unreadable) {
     Log.line("timeclamp: {line}")
@@ -30,18 +39,34 @@ pub fn run(take follower: Follower, take build: Build, signals: SignalQueue) -> 
   summary.exit_code(build_code, session.follower.files, session.follower.unreadable)
 }
 
-// Goes on until a sweep of the whole tree finds nothing to do, or a signal arrives.
-fn Session.settle(edit self, signals: SignalQueue) {
+// Goes on until a sweep of the whole tree finds nothing to do, a signal arrives or time is up.
+fn Session.settle(edit self, max_wait: Duration?, signals: SignalQueue) {
+  start = Clock.monotonic()
   loop {
     @follower.sweep()
-    if @is_interrupted { return }
+    if @should_give_up(start, max_wait) { return }
     if @follower.files.is_settled() {
       // The watch knows of a file that changed after the sweep had passed it.
       @step(signals)
       if @follower.files.is_settled() { return }
     }
 
-    while not @follower.files.is_settled() and not @is_interrupted { @step(signals) }
+    while not @follower.files.is_settled() and not @should_give_up(start, max_wait) {
+      @explain_long_wait(start)
+      @step(signals)
+    }
+  }
+}
+
+fn Session.should_give_up(self, start: MonotonicTime, max_wait: Duration?) -> Bool {
+  @is_interrupted or (max_wait is some(limit) and Clock.monotonic() - start >= limit)
+}
+
+fn Session.explain_long_wait(edit self, start: MonotonicTime) {
+  is_long = Clock.monotonic() - start >= @follower.files.rules.quiet + patience
+  if is_long and not @has_explained_wait and summary.holdup(@follower.files) is some(line) {
+    Log.line("timeclamp: {line}")
+    @has_explained_wait = true
   }
 }
 

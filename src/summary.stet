@@ -42,6 +42,13 @@ pub fn lines(files: Ledger, unreadable: [io.Error]) -> List<LogLine> {
   report
 }
 
+// Says what the tool is waiting for, by the example of an open file if there is one.
+pub fn holdup(files: Ledger) -> LogLine? {
+  names = files.waiting.keys()
+  name = try (names.first_where(name => files.waiting[name].is_open) else names.first())
+  "waiting for {names.size} to settle, such as {name}: {describe_wait(files.waiting[name])}"
+}
+
 fn totals(files: Ledger, failed: Int) -> LogLine {
   early = count(files, :already_early)
   unchanged = count(files, :unchanged)
@@ -63,6 +70,7 @@ fn describe_wait(wait: Wait) -> LogLine {
 fn describe_problem(problem: Problem) -> LogLine {
   match problem {
     :writers_unknown => "the system can't tell whether it's open for writing"
+    :own_output => "this tool's own output goes there, so it stays open"
     :not_kept => "the disk didn't keep the new times"
     :refused(reason) => "{reason}"
   }

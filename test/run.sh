@@ -65,3 +65,8 @@ build 0 'echo text > out/read; echo > out/linked; ln out/linked alias
   until [ "$(stat -c %Y out/read out/linked | uniq)" = 1000000000 ]; do sleep 0.1; done
   cat out/read > /dev/null; echo >> alias'
 expect_clamped out/read out/linked
+
+# A log in the tree stays open for as long as the tool runs, so the tool mustn't wait for it.
+code=0
+timeout 120 "$PROGRAM" --quiet 50ms out echo text > out/log 2> err || code=$?
+[ $code = 125 ] && grep -q "failed: log: this tool's own output" err || fail "its own log: exit $code"
