@@ -4,11 +4,12 @@
 // by another hard link, so a run ends with a `sweep`, which looks at every file.
 import file_watch { TreeWatch }
 import io
-import system
+import system { Stat }
 import tasks
 import unix { Change }
 import ./clamp { Rules }
 import ./ledger { Ledger }
+import ./root { Root }
 import ./tree
 
 // How often the waiting files are checked for one that's due.
@@ -17,9 +18,18 @@ const tick = 50ms
 // The most files to try between two waits, so that changes and signals are noticed meanwhile.
 const batch_size = 1000
 
+// How long to pause between sweeps, if the tree can't be watched.
+const polling_gap = 1s
+
+// How changes are noticed.
+type Source =
+  | detached  // The folder is missing, or its watch has ended.
+  | watching(TreeWatch, folder: Stat)
+  | polling(next_sweep: MonotonicTime)
+
 pub type Follower {
-  path: Path,
-  watch: TreeWatch,
+  root: Root,
+  source: Source = :detached,
   pub readonly files: Ledger,
   // What the last sweep couldn't look at.
   pub readonly unreadable: List<io.Error> = [],
@@ -27,34 +37,84 @@ pub type Follower {
   due: List<Text> = [],
 }
 
+// The tree needn't exist yet. Nothing fails after this, so that no trouble here can cut a build
+// short. What can't be clamped ends up in `files` or `unreadable`.
 pub fn Follower.start(path: Path, rules: Rules) -> Follower {
+  root = Root.new(path)
+  top = root.open() catch io.Error { reason: :missing, .. } {
+    return Follower { root, files: Ledger.new(rules, Map()) }
+  }
+
   // The watch begins before the listing, so that no file can change unseen between the two.
-  watch = file_watch.watch_tree(path, [])
-  existing = tree.list(io.Folder.open_to_edit(path))
-  Follower { path, watch, files: Ledger.new(rules, existing.files) }
+  source = attach(path, top)
+  Follower { root, source, files: Ledger.new(rules, tree.list(top).files) }
 }
 
 // Waits briefly for changes, which the caller has to pass to `advance`. A cancel loses none.
 pub fn Follower.wait(edit self) -> List<Change> {
-  tasks.limit_waits(if @due.is_empty() { tick } else { 1ms }, () => @watch.next() else []) catch _ {
-    _ = tasks.sleep(tick)
-    [Change { id: -1, kind: :events_lost }]
+  time = if @due.is_empty() { tick } else { 1ms }
+  if edit @source is :watching(watch, _) {
+    return tasks.limit_waits(time, () => watch.next() else []) catch _ {
+      [Change { id: -1, kind: :watch_ended }]
+    }
   }
+
+  _ = tasks.sleep(time)
+  []
 }
 
 // Takes note of the changes, and clamps some of the files that are due.
 pub fn Follower.advance(edit self, changes: [Change]) {
-  top = io.Folder.open_to_edit(@path)
+  top = @root.open() catch e { return @lose_tree(e) }
+  if changes.any(change => change.kind is :watch_ended) { @source = :detached }
   @note(top, changes)
-  if changes.any(change => change.kind is :events_lost) { @sweep() }
+
+  if @needs_new_watch(top) {
+    @source = attach(@root.path, top)
+    @sweep()
+  } else if @source is :polling(next_sweep) and Clock.monotonic() >= next_sweep {
+    @sweep()
+    @source = :polling(Clock.monotonic() + polling_gap)
+  } else if changes.any(change => change.kind is :events_lost) {
+    @sweep()
+  }
+
   @clamp_due(top)
 }
 
 // Looks at every file in the tree.
 pub fn Follower.sweep(edit self) {
-  listing = tree.list(io.Folder.open_to_edit(@path))
+  listing = tree.list(@root.open()) catch e { return @lose_tree(e) }
   @files.observe_all(listing.files, Clock.monotonic())
   @unreadable = listing.unreadable
+}
+
+fn Follower.lose_tree(edit self, take failure: io.Error) {
+  @source = :detached
+  @files.observe_all(Map(), Clock.monotonic())
+  @unreadable = [failure]
+  @due.clear()
+}
+
+fn Follower.needs_new_watch(self, top: io.Folder) -> Bool {
+  match @source {
+    :detached => true
+    // A watch isn't told when a folder above the tree is moved, and another takes its place.
+    :watching(_, watched) =>
+      (top.stat() catch _ { none }) is some(now) and not now.is_same_file(watched)
+    :polling(_) => false
+  }
+}
+
+fn attach(path: Path, top: io.Folder) -> Source {
+  {
+    folder = top.stat() else return :detached
+    :watching(file_watch.watch_tree(path, []), folder)
+  } catch e {
+    if tree.is_gone(e) { return :detached }
+    Log.line("timeclamp: can't watch {e}, so it will be scanned instead")
+    :polling(Clock.monotonic() + polling_gap)
+  }
 }
 
 fn Follower.note(edit self, top: io.Folder, changes: [Change]) {

@@ -1,11 +1,12 @@
 import file_details
-import system { Disks }
+import system { Disks, FakeLog }
 import unix { FakeWatch }
 import ./clamp { Verdict }
 import ./helpers { at, disk_with, epoch, is_clamped, set_times, start_writing, top, write }
 
 with Fs, Disk, Disks, FileInfo, FileControl = disk_with(["out/old", "secrets/key"]),
-  Watch = FakeWatch.new()
+  Watch = FakeWatch.new(),
+  Log = FakeLog.new()
 
 fn start() -> Follower { Follower.start("out", Rules { epoch, quiet: 2s }) }
 
@@ -89,4 +90,43 @@ test "when events are lost, a sweep finds the files" {
   follower.advance([Change { id: -1, kind: :events_lost }])
   follower.run_for(3s)
   expect is_clamped("out/unreported") and not is_clamped("out/old")
+}
+
+test "a tree that's removed and made again is still followed" {
+  var follower = start()
+  write("a")
+  follower.run_for(1s)
+  io.remove_tree("out")
+  follower.run_for(each(0s, 5s))
+  io.make_folders("out")
+  write("old")
+  follower.run_for(3s)
+  expect is_clamped("out/old")
+
+  write("b")
+  follower.run_for(3s)
+  expect is_clamped("out/b") and follower.unreadable.is_empty()
+  expect follower.files.done.keys().sorted() == ["b", "old"]
+}
+
+test "a tree is found again after the folder above it is replaced" {
+  io.make_folders("work/out")
+  var follower = Follower.start("work/out", Rules { epoch, quiet: 2s })
+  io.rename("work", "backup")
+  io.make_folders("work/out")
+  io.save("work/out/a", "text")
+  follower.run_for(3s)
+  expect is_clamped("work/out/a")
+}
+
+test "with too few watches, the tree is scanned instead" {
+  Fs.max_watches = each(0, 1)
+  var follower = start()
+  top().make_folders("lib")
+  follower.run_for(1s)
+  write("lib/a")
+  follower.run_for(1.9s)
+  expect not is_clamped("out/lib/a")
+  follower.run_for(2s)
+  expect is_clamped("out/lib/a") and not is_clamped("out/old") and Log.lines.size == 1
 }

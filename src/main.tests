@@ -172,3 +172,14 @@ test "--max-wait counts from the build's end, and what's busy by then isn't touc
   expect code == 125 and is_clamped("out/done") and FileControl.set_times_in.calls.size == 1
   expect has_logged("still busy: restless: it hasn't been quiet") and has_logged("2 still busy")
 }
+
+test "the build may create the tree, and it's a failure if it never does" {
+  expect run("typo make") == 125 and has_logged("failed: \"typo\": no such file or folder")
+  io.remove_tree("out")
+  code = run_beside("out make", () => {
+    io.make_folders("out")
+    write("a")
+  })
+
+  expect code == 0 and is_clamped("out/a")
+}

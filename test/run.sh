@@ -70,3 +70,11 @@ expect_clamped out/read out/linked
 code=0
 timeout 120 "$PROGRAM" --quiet 50ms out echo text > out/log 2> err || code=$?
 [ $code = 125 ] && grep -q "failed: log: this tool's own output" err || fail "its own log: exit $code"
+
+# A clean build makes the tree again. Its file is clamped while it still runs.
+build 0 'rm -r out; mkdir out; echo > out/a
+  until [ "$(stat -c %Y out/a)" = 1000000000 ]; do sleep 0.1; done'
+
+# A link in the tree's place leads out of it.
+build 125 'rm -r out; ln -s outside out; sleep 0.3'
+expect_late outside/file
