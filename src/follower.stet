@@ -15,6 +15,10 @@ import ./tree
 // How often the waiting files are checked for one that's due.
 const tick = 50ms
 
+// The kernel merges the repeats of an event that hasn't been read. Without this pause before each
+// read, a build's every small write would wake this tool.
+const gathering_time = 5ms
+
 // The most files to try between two waits, so that changes and signals are noticed meanwhile.
 const batch_size = 1000
 
@@ -52,6 +56,7 @@ pub fn Follower.start(path: Path, rules: Rules) -> Follower {
 
 // Waits briefly for changes, which the caller has to pass to `advance`. A cancel loses none.
 pub fn Follower.wait(edit self) -> List<Change> {
+  if @due.is_empty() { _ = tasks.sleep(gathering_time) }
   time = if @due.is_empty() { tick } else { 1ms }
   if edit @source is :watching(watch, _) {
     return tasks.limit_waits(time, () => watch.next() else []) catch _ {

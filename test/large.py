@@ -1,0 +1,62 @@
+#!/usr/bin/env python3
+"""Runs the built program on a large build with several writers at once, and on a mapped file."""
+import mmap
+import os
+import subprocess
+import sys
+import time
+
+EPOCH = 1_000_000_000
+WRITERS = 4
+FILES_EACH = 12_500  # Together they overflow the kernel's usual queue of 16,384 events.
+
+
+def write_files(writer):
+    for index in range(FILES_EACH):
+        folder = f"out/{writer}/{index // 100}"
+        os.makedirs(folder, exist_ok=True)
+        with open(f"{folder}/{index}.tmp", "w") as file:
+            file.write("text")
+        os.rename(f"{folder}/{index}.tmp", f"{folder}/{index}.o")
+    for index in range(0, FILES_EACH, 10):
+        with open(f"out/{writer}/{index // 100}/{index}.o", "a") as file:
+            file.write("more")
+
+
+def write_through_map():
+    """The watch reports none of these writes."""
+    with open("out/mapped", "w+b") as file:
+        file.truncate(4096)
+        memory = mmap.mmap(file.fileno(), 4096)
+    for _ in range(15):
+        memory[0] += 1
+        time.sleep(0.1)
+        assert os.stat("out/mapped").st_mtime > EPOCH, "a mapped file was clamped"
+
+
+def build():
+    os.mkdir("out")
+    jobs = [subprocess.Popen([sys.executable, __file__, str(writer)]) for writer in range(WRITERS)]
+    write_through_map()
+    assert all(job.wait() == 0 for job in jobs)
+
+
+def check():
+    options = ["--epoch", str(EPOCH), "--quiet", "200ms", "--max-wait", "5m"]
+    command = [os.environ["PROGRAM"], *options, "out", "--", sys.executable, __file__, "build"]
+    run = subprocess.run(command, capture_output=True, text=True)
+    assert run.returncode == 0, run.stderr
+
+    stats = [os.stat(f"{folder}/{name}") for folder, _, names in os.walk("out") for name in names]
+    assert len(stats) == WRITERS * FILES_EACH + 1
+    assert all(stat.st_mtime_ns == stat.st_atime_ns == EPOCH * 10**9 for stat in stats)
+    assert f" {len(stats)} clamped, 0 skipped" in run.stderr, run.stderr
+
+
+match sys.argv[1:]:
+    case []:
+        check()
+    case ["build"]:
+        build()
+    case [writer]:
+        write_files(writer)
