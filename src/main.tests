@@ -1,15 +1,19 @@
 // These tests run the real main with a fake disk and simulated time, while a task plays the build.
 import exec { FakeExec, FakeStreams, Script, Scripts }
 import sockets { FakeSignals }
-import system { Disks, FakeEnv, FakeLog }
+import system { Disks, FakeEnv, FakeLog, FileTime }
 import tasks
 import unix { FakeTerminal, FakeWatch, Terminal }
-import ./helpers { at, disk_with, epoch, is_clamped, set_times, start_writing, times_of, write }
+import ./helpers {
+  at, disk_with, epoch, is_clamped, set_times, start_writing, times_of, top, write,
+}
+import ./times { Times }
 
 fn commands() -> FakeExec {
   var fake = FakeExec.new()
   fake.register("make", Script { steps: [:sleep(10s)] })
   fake.register("make", Script { steps: [:sleep(10s)], code: 3 }, ["broken"])
+  fake.register("brief", Script { steps: [:sleep(1.1s)] })
   fake.register("notes.txt", Script { runnable: false })
   fake
 }
@@ -182,4 +186,120 @@ test "the build may create the tree, and it's a failure if it never does" {
   })
 
   expect code == 0 and is_clamped("out/a")
+}
+
+test "whichever file call fails, a success means that every new file was clamped" {
+  Fs.failing_calls = [each(0..120)]
+  code = run_beside("out brief", () => {
+    for path in ["out/a", "out/lib/b"] { Fs.files[path] = [] }
+  })
+
+  Fs.failing_calls = []
+  expect code == 125 or (code == 0 and is_clamped("out/a") and is_clamped("out/lib/b"))
+}
+
+// The model. Several writers work on three names, and the files are checked between their steps.
+type Name = a | b | c
+
+type Step =
+  | write(Name)
+  | open(Name)
+  | close(Name)
+  | stamp(Name, modified: Stamp, accessed: Stamp)
+  | rename(Name, Name)
+  | remove(Name)
+  | pause(Pause)
+
+table Stamp | seconds: Int {
+  early     | 5
+  on_time   | 1_000_000_000
+  late      | 1_000_000_001
+  future    | 9_000_000_000
+}
+
+table Pause | tenths: Int {
+  brief     | 1
+  almost    | 9
+  long      | 15
+}
+
+// `times` are those that the build left at `changed_at`.
+type Output { times: Times, changed_at: MonotonicTime, writer: io.File? = none }
+type Model { outputs: Map<Text, Output> = Map() }
+
+fn Model.note_change(edit self, name: Str) {
+  output = Output { times: times_of("out/{name}"), changed_at: Clock.monotonic() }
+  var writer: io.File? = none
+  if @outputs.swap_remove(name) is some(earlier) { writer = take earlier.writer }
+  @outputs[name] = Output { ..output, writer }
+}
+
+fn Model.apply(edit self, step: Step) {
+  match step {
+    :write(file) => {
+      write(file.name)
+      @note_change(file.name)
+    }
+    :open(file) => {
+      writer = start_writing(file.name)
+      @note_change(file.name)
+      @outputs[file.name].writer = writer
+    }
+    :close(file) => if edit @outputs.get(file.name) is some(output) and output.writer is not none {
+      output.writer = none
+      output.changed_at = Clock.monotonic()
+    }
+    :stamp(file, modified, accessed) => if @outputs.has(file.name) {
+      set_times(file.name, at(modified.seconds, accessed.seconds))
+      @note_change(file.name)
+    }
+    :rename(from, to) => if from != to and @outputs.swap_remove(from.name) is some(output) {
+      top().rename(from.name, to.name, durable: false)
+      @outputs[to.name] = output
+      @note_change(to.name)
+    }
+    :remove(file) => {
+      top().remove(file.name, durable: false)
+      _ = @outputs.swap_remove(file.name)
+    }
+    :pause(length) => for _ in 0..length.tenths {
+      pause(100ms)
+      @check()
+    }
+  }
+}
+
+fn lowered(times: Times) -> Times {
+  limit = FileTime.from_seconds(epoch)
+  Times { modified: min(times.modified, limit), accessed: min(times.accessed, limit) }
+}
+
+// The quiet interval is one second, and the tool gets a fifth of a second more to act.
+fn Model.check(self) {
+  for name, output in @outputs {
+    quiet_for = Clock.monotonic() - output.changed_at
+    if output.writer is not none or quiet_for < 1s {
+      expect times_of("out/{name}") == output.times
+    } else if quiet_for > 1.2s {
+      expect times_of("out/{name}") == lowered(output.times)
+    }
+  }
+}
+
+test "matches a simple model" (steps: List<Step>) {
+  var model = Model {}
+  (_, code) = tasks.all(
+    () => {
+      pause(1s)
+      for step in steps { model.apply(step) }
+
+      Signals.after(0s, :int)
+      model.apply(:pause(:long))
+      for file in Name.all { model.apply(:close(file)) }
+    },
+    () => run("out"),
+  )
+
+  expect code == 0 and not is_clamped("out/old")
+  for name, output in model.outputs { expect times_of("out/{name}") == lowered(output.times) }
 }
