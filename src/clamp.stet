@@ -51,6 +51,7 @@ fn attempt_in(folder: io.Folder, name: Str, wait: Wait, rules: Rules) -> Outcome
   }
 
   // Nothing but the times is ever set.
+  claim never uses files except [files.read, file_details.set_metadata]
   claim before file_details.set_metadata(_, _, mode, _, _, user, group) {
     mode is none and user is none and group is none
   }

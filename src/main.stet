@@ -2,6 +2,7 @@
 //
 // Clamps the times of the files that are written in TREE, as each one settles.
 import cli
+import exec
 import io
 import settings
 import sockets
@@ -12,6 +13,9 @@ import ./session
 import ./summary
 import ./times { Epoch }
 import ./tree { FileId }
+
+// The claims of `clamp.attempt_in` cover every change to the disk, apart from the build's own.
+claim never uses files except [files.read, io.Folder.open_to_edit, clamp.attempt_in, exec.start]
 
 // Lowers the times of each file that's written in TREE to the release epoch, once it's quiet and
 // closed. It runs COMMAND, which goes after --, and exits with its status. With no COMMAND, it
