@@ -5,8 +5,6 @@ import cli
 import exec
 import io
 import settings
-import sockets
-import ./build { Build }
 import ./clamp { Rules }
 import ./follower { Follower }
 import ./session
@@ -63,16 +61,10 @@ fn main() -> u8 {
   epoch = choose_epoch(options.epoch) catch e { return cli.report(e) }
   rules = Rules { epoch, quiet: options.quiet, own_outputs: own_outputs() }
 
-  sockets.receive_signals([:int, :term, :hup], signals => {
-    // The follower comes first, or it would take the build's first files for old ones.
-    follower = Follower.start(options.tree.path(), rules)
-    build = match options.command {
-      [] => Build.absent()
-      [program, ..] => Build.start(program, options.command[1..])
-    }
-
-    session.run(follower, build, options.max_wait, signals)
-  }) catch e {
-    io.report(summary.own_failure, "timeclamp: {e}")
+  // The follower starts before the build, or it would take the build's first files for old ones.
+  follower = Follower.start(options.tree.path(), rules) catch e {
+    return io.report(summary.own_failure, "timeclamp: {e}")
   }
+
+  session.run(follower, options.command, options.max_wait)
 }

@@ -11,25 +11,26 @@ const patience = 5s
 
 type Session {
   follower: Follower,
-  build: Build,
+  build: Build = Build.absent(),
   build_code: u8? = none,
   // A signal has arrived during the present stage, and there was no build to pass it to.
   is_interrupted: Bool = false,
   has_explained_wait: Bool = false,
 }
 
-// Prints the summary, and returns the exit code.
-pub fn run(
-  take follower: Follower,
-  take build: Build,
-  max_wait: Duration?,
-  signals: SignalQueue,
-) -> u8 {
-  var session = Session { follower, build }
-  while session.build_code is none and not session.is_interrupted { session.step(signals) }
+// Runs the command, unless it's empty. Prints the summary, and returns the exit code.
+pub fn run(take follower: Follower, command: [Text], max_wait: Duration?) -> u8 {
+  var session = Session { follower }
 
-  session.is_interrupted = false
-  session.settle(max_wait, signals)
+  // Signals are caught no sooner than this. A Ctrl-C from before the build began would be lost,
+  // since it isn't passed on at a terminal.
+  sockets.receive_signals([:int, :term, :hup], signals => {
+    if command is [program, ..] { session.build = Build.start(program, command[1..]) }
+    while session.build_code is none and not session.is_interrupted { session.step(signals) }
+
+    session.is_interrupted = false
+    session.settle(max_wait, signals)
+  })
 
   for line in summary.lines(session.follower.files, session.follower.unreadable) {
     Log.line("timeclamp: {line}")
