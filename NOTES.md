@@ -1,6 +1,10 @@
 # Notes
 
 ## Open questions
+- **Is it enough to check for writers just before the clamp?** Rules 1 to 4 can be broken by a program
+  that gets in between the check and the clamp (see README.md). It took a writer that raced against
+  `--quiet 1ms` about 600 opens to do so once. Closing the gap takes a lease that's held across the
+  clamp, which Stet's library doesn't offer, and which would make the build's own opens wait or fail.
 - **Should a file from before the run be clamped?** SPEC.md says "each new or changed file", so one
   that nothing changes is left alone, and counted as skipped. So after a run that failed, an
   incremental build can leave late files behind.
@@ -19,3 +23,24 @@
 5. A file that changes after its clamp is clamped again before the tool reports success.
 6. No symbolic link is followed out of the tree.
 7. A build that fails is never reported as a success: its status is the tool's.
+
+## Other rules
+- A change is a write, the close of a file that was open for writing, a rename, or anything else that
+  moves the ctime, such as a chmod.
+- A read that raises a clamped file's access time is put right at the end, after another quiet interval.
+- A symbolic link's own times are clamped. Pipes, sockets and devices are skipped, as "special".
+- A hard link is the file itself, so its names outside the tree get the new times too.
+- A late file isn't touched, and counts as failed, if the system can't tell whether it has a writer.
+  That's so on a network disk, and unless the tool is root, for another user's file or an unreadable one.
+- A new or changed file in the tree that the tool's own output goes to counts as failed.
+- A folder that can't be read at the end counts as failed, and so does a tree that's missing then.
+- The build may create, remove or replace the tree. The tool never creates it.
+- The tree's path may be a link to a folder that exists at the start. If it later becomes a link to
+  anywhere else, that isn't followed, and counts as failed.
+- If the tree can't be watched, the tool says so and scans it every second.
+- The summary counts the names that are in the tree at the end, each once.
+- SIGINT, SIGTERM and SIGHUP are passed to a running build, and the files still get to settle after it.
+  SIGINT isn't passed on at a terminal, which sends it to the build itself.
+- If the last wait lasts 5 s more than the quiet interval, the tool names one file that it's waiting for.
+- The build gets the tool's streams, descriptors and variables, except those that begin with `STET_`.
+  `--epoch` doesn't set `SOURCE_DATE_EPOCH` for it.
