@@ -49,7 +49,8 @@ opens the file in that gap has it clamped under it, and the file is clamped agai
 One that gives the file an earlier time in that gap has that time raised to the epoch.
 
 ## What's only tested
-That every change starts a new wait, that files do get clamped, that a run ends with a listing, that
-links aren't followed, the summary, the signals and running the build. The tests in src/ use a fake
-disk, compare the whole tool with a model, and fail file calls one at a time. The scripts in test/
-use real processes, a mapped file and a build of 50,000 files.
+That looks and listings are right, that every change starts a new wait, that files do get clamped,
+that a run ends with a listing, and that links aren't followed. So are the summary, the signals and
+running the build. The tests in src/ use a fake disk, compare the whole tool with a model, and fail
+file calls one at a time. The scripts in test/ use real processes, a mapped file and a build of
+50,000 files.

@@ -74,6 +74,12 @@ test "a second signal ends the wait, and what's still busy is a failure" {
   expect FileControl.set_times_in never called
 }
 
+test "a signal that's sent twice at once doesn't end the wait" {
+  for time in [1.5s, 1.501s] { Signals.after(time, :term) }
+  (command_line, expected) = each(("out", u8(0)), ("out make", u8(128 + 15)))
+  expect run_beside(command_line, () => write("a")) == expected and is_clamped("out/a")
+}
+
 test "a change that the watch missed is clamped before the tool reports success" {
   Signals.after(10s, :int)
   expect run_beside("out", () => { Fs.files["out/unreported"] = [] }) == 0

@@ -2,6 +2,7 @@
 // arrives, and then until every file has settled.
 import sockets { SignalQueue }
 import tasks
+import unix { SignalKind }
 import ./build { Build }
 import ./follower { Follower }
 import ./summary
@@ -9,12 +10,16 @@ import ./summary
 // How long the tool waits in silence, beyond the quiet interval, before it says what for.
 const patience = 5s
 
+// Signals this close together are one request. `timeout` sends each of its signals twice.
+const signal_echo = 100ms
+
 type Session {
   follower: Follower,
   build: Build = Build.absent(),
   build_code: u8? = none,
   // A signal has arrived during the present stage, and there was no build to pass it to.
   is_interrupted: Bool = false,
+  last_signal_at: MonotonicTime = MonotonicTime.distant_past(),
   has_explained_wait: Bool = false,
 }
 
@@ -77,7 +82,13 @@ fn Session.step(edit self, signals: SignalQueue) {
     () => tasks.race(() => @follower.wait(), () => signals.next()),
     (edit build) => build.wait(),
   )
-  if received is some(signal) and not @build.pass_on(signal) { @is_interrupted = true }
+  if received is some(signal) { @handle_signal(signal) }
   if @build.take_exit_code() is some(code) { @build_code = code }
   @follower.advance(changes)
+}
+
+fn Session.handle_signal(edit self, signal: SignalKind) {
+  if Clock.monotonic() - @last_signal_at < signal_echo { return }
+  @last_signal_at = Clock.monotonic()
+  if not @build.pass_on(signal) { @is_interrupted = true }
 }
