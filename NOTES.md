@@ -27,6 +27,7 @@
 ## Other rules
 - A change is a write, the close of a file that was open for writing, a rename, or anything else that
   moves the ctime, such as a chmod.
+- The quiet interval counts from when the file is first found closed, about 0.1 s after its last change.
 - A read that raises a clamped file's access time is put right at the end, after another quiet interval.
 - A symbolic link's own times are clamped. Pipes, sockets and devices are skipped, as "special".
 - A hard link is the file itself, so its names outside the tree get the new times too.

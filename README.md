@@ -35,8 +35,8 @@ Each attempt on a file keeps these rules, and the tool has no other way to chang
 - It only sets times. Each time that the last look found after the epoch becomes the epoch, the
   other keeps its value, and a file with neither after the epoch isn't touched.
 - The system has just answered that the file has no writer, unless it's a symbolic link.
-- The quiet interval has passed since the file's wait began, and it has the same inode and ctime as
-  then.
+- The quiet interval has passed since an earlier attempt found no writer, and the file has the same
+  inode and ctime as then.
 
 Also:
 - After a listing of the tree, each file in it is waiting or has the same inode and ctime as at its
@@ -49,8 +49,8 @@ opens the file in that gap has it clamped under it, and the file is clamped agai
 One that gives the file an earlier time in that gap has that time raised to the epoch.
 
 ## What's only tested
-That looks and listings are right, that every change starts a new wait, that files do get clamped,
-that a run ends with a listing, and that links aren't followed. So are the summary, the signals and
-running the build. The tests in src/ use a fake disk, compare the whole tool with a model, and fail
-file calls one at a time. The scripts in test/ use real processes, a mapped file and a build of
-50,000 files.
+That looks and listings are right, that each attempt is told truly what the one before it found and
+when, that files do get clamped, that a run ends with a listing, and that links aren't followed. So
+are the summary, the signals and running the build. The tests in src/ use a fake disk, compare the
+whole tool with a model, and fail file calls one at a time. The scripts in test/ use real processes,
+a mapped file and a build of 50,000 files.

@@ -12,11 +12,22 @@ pub data Rules {
   own_outputs: List<FileId> = [],
 }
 
-// A file that's serving its quiet interval. It already looked like `file` at the time `since`, and
-// `is_open` says that the last attempt found a writer.
-pub data Wait { file: Snapshot, since: MonotonicTime, is_open: Bool = false }
+// What the last attempt found, if there has been one since the file changed.
+pub type Writer = unchecked | open | closed
 
-pub fn Wait.is_over(self, now: MonotonicTime, quiet: Duration) -> Bool { now - @since >= quiet }
+// A file that's settling. It already looked like `file` at the time `since`.
+//
+// A write through a memory map may leave no trace, and the watch may report its close late. So the
+// quiet interval only counts from an attempt that found the file closed.
+pub data Wait { file: Snapshot, since: MonotonicTime, writer: Writer = :unchecked }
+
+// A check for writers takes a brief lease, which can get in the way of an open. So it isn't made
+// right after a change, when the build is likeliest to open the file again.
+const first_check_delay = 50ms
+
+pub fn Wait.is_over(self, now: MonotonicTime, quiet: Duration) -> Bool {
+  now - @since >= if @writer is :unchecked { first_check_delay } else { quiet }
+}
 
 // Why a settled file that needs a clamp didn't get one.
 pub type Problem = writers_unknown | own_output | not_kept | refused(FsError)
@@ -62,12 +73,19 @@ fn attempt_in(folder: io.Folder, name: Str, wait: Wait, rules: Rules) -> Outcome
       or (last tree.look(_, name) returned some(file) and file.kind is :link)
   }
 
-  // The whole quiet interval has passed, and it's still the same file, with the same ctime.
+  // The whole quiet interval has passed since it was found closed, and it's still the same file,
+  // with the same ctime.
   claim before file_details.set_metadata(_, _, _, _, _, _, _) {
-    (last Clock.monotonic returned now and now - wait.since >= rules.quiet)
+    wait.writer is :closed
+      and (last Clock.monotonic returned now and now - wait.since >= rules.quiet)
       and (last tree.look(_, name) returned some(file)
         and file.id == wait.file.id
         and file.changed == wait.file.changed)
+  }
+
+  // A file is never found closed against the system's word.
+  claim if succeeds and result is :waiting(next) and next != wait and next.writer is :closed {
+    io.Folder.is_open_for_writing never returned some(true)
   }
 
   // A file only counts as done if the last look at it found early times.
@@ -83,10 +101,8 @@ fn attempt_in(folder: io.Folder, name: Str, wait: Wait, rules: Rules) -> Outcome
   if rules.own_outputs.has(file.id) { return :settled(file, :failed(:own_output)) }
 
   has_writer = if file.kind is :link { some(false) } else { folder.is_open_for_writing(name) }
-  if has_writer is some(true) { return wait_again(file, is_open: true) }
-
-  // A write through a memory map may leave no trace, so it's only quiet from its close onward.
-  if wait.is_open { return wait_again(file) }
+  if has_writer is some(true) { return wait_again(file, :open) }
+  if wait.writer is not :closed { return wait_again(file, :closed) }
   if not file.times.are_late(rules.epoch) { return :settled(file, :already_early) }
   if has_writer is none { return :settled(file, :failed(:writers_unknown)) }
 
@@ -105,6 +121,6 @@ fn attempt_in(folder: io.Folder, name: Str, wait: Wait, rules: Rules) -> Outcome
   }
 }
 
-fn wait_again(file: Snapshot, is_open: Bool = false) -> Outcome {
-  :waiting(Wait { file, since: Clock.monotonic(), is_open })
+fn wait_again(file: Snapshot, writer: Writer = :unchecked) -> Outcome {
+  :waiting(Wait { file, since: Clock.monotonic(), writer })
 }

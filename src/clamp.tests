@@ -9,9 +9,10 @@ with Fs, Disk, Disks, FileInfo, FileControl = disk_with(["out/a", "out/lib/b", "
 
 const rules = Rules { epoch, quiet: 2s }
 
+// The wait of a file that has just been found closed.
 fn begin_wait(name: Str) -> Wait {
   file = tree.look(top(), name) else panic("the file is missing")
-  Wait { file, since: Clock.monotonic() }
+  Wait { file, since: Clock.monotonic(), writer: :closed }
 }
 
 fn attempt_after(time: Duration, name: Str, wait: Wait) -> Outcome {
@@ -40,19 +41,21 @@ test "a change that nobody reported starts the interval again" {
   write("a")
   second = wait_of(attempt_after(1s, "a", first))
   expect second.since == Clock.monotonic() and not is_clamped("out/a")
-  expect attempt_after(2s, "a", second) is :settled(_, :clamped)
+  third = wait_of(attempt_after(50ms, "a", second))
+  expect attempt_after(1999ms, "a", third) == :waiting(third)
+  expect attempt_after(1ms, "a", third) is :settled(_, :clamped)
 }
 
 test "a file is clamped only after its writer closes it, and a whole interval later" {
   writer = start_writing("a")
   open = wait_of(settle("a"))
   still_open = wait_of(attempt_after(1h, "a", open))
-  expect still_open.is_open and FileControl.set_times_in never called
+  expect still_open.writer is :open and FileControl.set_times_in never called
 
   writer.sync()
   _ = take writer
   closed = wait_of(attempt_after(2s, "a", still_open))
-  expect not closed.is_open and FileControl.set_times_in never called
+  expect closed.writer is :closed and FileControl.set_times_in never called
   expect attempt_after(2s, "a", closed) is :settled(_, :clamped)
   expect before FileControl.set_times_in(_, _, _, _) { last FileInfo.has_writer_in returned :no }
 }

@@ -56,6 +56,16 @@ test "a file is clamped only after its writer closes it" {
   }
 }
 
+test "a close that the watch hasn't reported yet still gets its quiet interval" {
+  var follower = start()
+  writer = start_writing("a")
+  follower.run_for(1.9s)
+  _ = tasks.sleep(0.2s)
+  _ = take writer
+  follower.advance([])
+  expect FileControl.set_times_in never called
+}
+
 test "a file that's renamed is clamped under its new name" {
   var follower = start()
   write("a.tmp")

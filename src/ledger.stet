@@ -40,19 +40,19 @@ pub fn Ledger.new(rules: Rules, existing: Map<Text, Snapshot>) -> Ledger {
 
 pub fn Ledger.is_settled(self) -> Bool { @waiting.is_empty() }
 
-// The files whose quiet interval is over.
+// The files that are ready for an attempt.
 pub fn Ledger.due(self, now: MonotonicTime) -> List<Text> {
   @waiting.filter_map((name, wait) => if wait.is_over(now, @rules.quiet) { name } else { none })
 }
 
-// Starts a file's quiet interval, whatever was known of it. `now` has to be read after the look.
+// Starts a file's wait, whatever was known of it. `now` has to be read after the look.
 pub fn Ledger.restart(edit self, name: Str, file: Snapshot, now: MonotonicTime) {
   claim @waiting.get(name) == Wait { file, since: now }
 
   @record(name, :waiting(Wait { file, since: now }))
 }
 
-// Starts a file's quiet interval if this look shows anything new.
+// Starts a file's wait if this look shows anything new.
 pub fn Ledger.observe(edit self, name: Str, file: Snapshot, now: MonotonicTime) {
   claim @accounts_for(name, file)
 

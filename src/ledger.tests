@@ -25,20 +25,25 @@ fn with_a_clamped() -> Ledger {
   ledger
 }
 
-test "a new file is due after the quiet interval, however often it's seen meanwhile" {
+// The file was found closed at one second.
+fn with_a_waiting() -> Ledger {
   var ledger = Ledger.new(rules, Map())
-  ledger.observe("a", written(1), time(1))
+  ledger.record("a", :waiting(Wait { file: written(1), since: time(1), writer: :closed }))
+  ledger
+}
+
+test "a closed file is due after the quiet interval, however often it's seen meanwhile" {
+  var ledger = with_a_waiting()
   ledger.observe("a", written(1), time(2))
   expect ledger.due(time(2)).is_empty() and ledger.due(time(3)) == ["a"]
 }
 
-test "a change starts the interval again, and so does a write that left no trace" {
-  var ledger = Ledger.new(rules, Map())
-  ledger.observe("a", written(1), time(1))
+test "a change starts the wait again, and so does a write that left no trace" {
+  var ledger = with_a_waiting()
   ledger.observe("a", written(2), time(2))
-  expect ledger.due(time(3)).is_empty()
+  expect ledger.waiting["a"] == Wait { file: written(2), since: time(2), writer: :unchecked }
   ledger.restart("a", written(2), time(3))
-  expect ledger.due(time(4)).is_empty() and ledger.due(time(5)) == ["a"]
+  expect ledger.due(time(3)).is_empty() and ledger.due(time(4)) == ["a"]
 }
 
 test "a file from before the run only waits once it changes" {

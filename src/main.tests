@@ -292,7 +292,7 @@ fn Model.check(self) {
   }
 }
 
-test "matches a simple model" (steps: List<Step>) {
+fn check_against_model(steps: [Step]) {
   var model = Model {}
   (_, code) = tasks.all(
     () => {
@@ -308,4 +308,10 @@ test "matches a simple model" (steps: List<Step>) {
 
   expect code == 0 and not is_clamped("out/old")
   for name, output in model.outputs { expect times_of("out/{name}") == lowered(output.times) }
+}
+
+test "matches a simple model" (steps: List<Step>) { check_against_model(steps) }
+
+test "a writer closes its file just as the quiet interval ends" {
+  check_against_model([:open(:b), :pause(:brief), :pause(:almost), :close(:b)])
 }

@@ -45,7 +45,7 @@ pub fn lines(files: Ledger, unreadable: [io.Error]) -> List<LogLine> {
 // Says what the tool is waiting for, by the example of an open file if there is one.
 pub fn holdup(files: Ledger) -> LogLine? {
   names = files.waiting.keys()
-  name = try (names.first_where(name => files.waiting[name].is_open) else names.first())
+  name = try (names.first_where(name => files.waiting[name].writer is :open) else names.first())
   "waiting for {names.size} to settle, such as {name}: {describe_wait(files.waiting[name])}"
 }
 
@@ -64,7 +64,11 @@ fn count(files: Ledger, verdict: Verdict) -> Int {
 }
 
 fn describe_wait(wait: Wait) -> LogLine {
-  if wait.is_open { "it's open for writing" } else { "it hasn't been quiet for long enough" }
+  if wait.writer is :open {
+    "it's open for writing"
+  } else {
+    "it hasn't been quiet for long enough"
+  }
 }
 
 fn describe_problem(problem: Problem) -> LogLine {

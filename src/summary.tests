@@ -1,5 +1,5 @@
 import system { FileTime }
-import ./clamp { Outcome, Rules }
+import ./clamp { Outcome, Rules, Writer }
 import ./helpers { at, epoch }
 import ./tree { FileId, Snapshot }
 
@@ -8,8 +8,8 @@ fn file(inode: Int) -> Snapshot {
   Snapshot { id, kind: :file, size: 0, changed: FileTime.from_seconds(0), times: at(0, 0) }
 }
 
-fn waiting(is_open: Bool) -> Outcome {
-  :waiting(Wait { file: file(0), since: MonotonicTime.distant_past(), is_open })
+fn waiting(writer: Writer) -> Outcome {
+  :waiting(Wait { file: file(0), since: MonotonicTime.distant_past(), writer })
 }
 
 fn ledger_of(verdicts: [Verdict]) -> Ledger {
@@ -35,8 +35,8 @@ test "files that were clamped or skipped are only counted" {
 
 test "each file that's busy or failed is named, with the reason" {
   var files = ledger_of([:failed(:refused(:denied)), :failed(:writers_unknown), :special])
-  files.record("z", waiting(true))
-  files.record("new\nline", waiting(false))
+  files.record("z", waiting(:open))
+  files.record("new\nline", waiting(:closed))
   expect text(files, [locked()]) == """
     still busy: "new\\x0aline": it hasn't been quiet for long enough
     still busy: z: it's open for writing
@@ -49,7 +49,7 @@ test "each file that's busy or failed is named, with the reason" {
 
 test "anything that may still be late spoils a success, but doesn't hide the build's failure" {
   var busy = ledger_of([])
-  busy.record("a", waiting(false))
+  busy.record("a", waiting(:unchecked))
   (build_code, expected) = each((u8(0), u8(125)), (u8(2), u8(2)))
   expect exit_code(build_code, busy, []) == expected
   expect exit_code(build_code, ledger_of([:clamped, :failed(:not_kept)]), []) == expected
