@@ -36,8 +36,8 @@
 - A new or changed file in the tree that the tool's own output goes to counts as failed.
 - A folder that can't be read at the end counts as failed, and so does a tree that's missing then.
 - The build may create, remove or replace the tree. The tool never creates it.
-- The tree's path may be a link to a folder that exists at the start. If it later becomes a link to
-  anywhere else, that isn't followed, and counts as failed.
+- Any name in the tree's path may be a link at the start, if it leads to a folder that exists. A link
+  that later leads the path anywhere else isn't followed, and counts as failed.
 - If the tree can't be watched, the tool says so and scans it every second.
 - The summary counts the names that are in the tree at the end, each once.
 - SIGINT, SIGTERM and SIGHUP are passed to a running build, and the files still get to settle after it.

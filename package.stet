@@ -2,7 +2,8 @@ stet 55 sha384:26ddffcae810c9e652173bd82c143449b901fbec22662ef3d37be99e9c436ea6b
 
 // All that this program may access. If its code needs more, stet check says what to add.
 limits src/main.stet
-  may read /dev/stdout, /dev/stderr
+  // It has to look at the folders above the tree, to tell which of them are links.
+  may read anything
   may edit $1
   may run anything
   only src/build may use exec.any_program

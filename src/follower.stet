@@ -4,7 +4,7 @@
 // by another hard link, so a run ends with a `sweep`, which looks at every file.
 import file_watch { TreeWatch }
 import io
-import system { Stat }
+import system { Setting, Stat }
 import tasks
 import unix { Change }
 import ./clamp { Rules }
@@ -43,14 +43,14 @@ pub type Follower {
 
 // The tree needn't exist yet. Nothing fails after this, so that no trouble here can cut a build
 // short. What can't be clamped ends up in `files` or `unreadable`.
-pub fn Follower.start(path: Path, rules: Rules) -> Follower {
+pub fn Follower.start(path: Setting, rules: Rules) -> Follower {
   root = Root.new(path)
   top = root.open() catch io.Error { reason: :missing, .. } {
     return Follower { root, files: Ledger.new(rules, Map()) }
   }
 
   // The watch begins before the listing, so that no file can change unseen between the two.
-  source = attach(path, top)
+  source = attach(root.path, top)
   Follower { root, source, files: Ledger.new(rules, tree.list(top).files) }
 }
 

@@ -62,7 +62,7 @@ fn main() -> u8 {
   rules = Rules { epoch, quiet: options.quiet, own_outputs: own_outputs() }
 
   // The follower starts before the build, or it would take the build's first files for old ones.
-  follower = Follower.start(options.tree.path(), rules) catch e {
+  follower = Follower.start(options.tree.setting(), rules) catch e {
     return io.report(summary.own_failure, "timeclamp: {e}")
   }
 

@@ -1,36 +1,78 @@
 // Finds the top of the output tree by its path. A build may create, remove or replace that folder,
 // so it's opened anew for each piece of work. Holding it open would also hide its removal from the
 // watch.
+//
+// A build may also turn any name in that path into a link. So what the path leads to only counts as
+// the tree if it can be reached without a link too, at a place that was worked out at the start.
 import io
-import unix { FileInfo }
+import system { Setting }
+import ./tree
+
+// A way to a folder, on which no link is followed.
+data Place { from: Origin, names: List<Text> = [] }
+type Origin = working_folder | top_of_disk
 
 pub type Root {
   pub readonly path: Path,
-  // The real path of the folder at the start, if the path was a link to one.
-  link_target: Text? = none,
+  // The first is the path as it's written. Each link that was on it at the start adds one, which
+  // goes on from where that link led.
+  places: List<Place>,
 }
 
-pub fn Root.new(path: Path) -> Root {
-  if io.stat_no_follow(path)?.kind is not some(:link) { return Root { path } }
-  Root { path, link_target: real_path(io.Folder.open_to_read(path)) }
+// The tree needn't exist, but this fails if its path has a link that leads nowhere.
+pub fn Root.new(path: Setting) -> Root {
+  is_absolute = path.path_text().starts_with("/")
+  var so_far: Setting = if is_absolute { "/" } else { "." }
+  var places: List<Place> = [
+    Place { from: if is_absolute { :top_of_disk } else { :working_folder } },
+  ]
+  for name in path.split_settings("/") {
+    if name.path_text() is "" | "." { continue }
+    so_far = so_far.join_path(name)
+    if name.path_text() == ".." {
+      // This climbs from where the links led, and not from where they are.
+      places = [places[places.size - 1].parent()]
+    } else {
+      for edit place in places { place.names.push(name.path_text()) }
+      if is_link("{so_far}") { places.push(Place.real("{so_far}")) }
+    }
+  }
+
+  Root { path: "{path}", places }
 }
 
-// Fails with :link if the path has become a link to somewhere else, since that leads out of the
-// tree.
+// Fails with :link if a link that wasn't there at the start has led the path somewhere else.
 pub fn Root.open(self) -> io.Folder {
   folder = io.Folder.open_to_edit(@path)
 
-  // Both tests are about the open folder, so a swap after the open can't fool them.
-  is_named = io.stat_no_follow(@path) is some(named)
-    and folder.stat() is some(opened)
-    and named.is_same_file(opened)
-  if is_named or (@link_target is some(target) and real_path(folder) == target) { return folder }
+  // The test is about the open folder, so a swap after the open can't fool it.
+  for place in @places {
+    if place.holds(folder) { return folder }
+  }
+
   fail io.error(@path, :link)
 }
 
-fn real_path(folder: io.Folder) -> Text {
-  match FileInfo.real_path_of(folder.handle) {
-    :ok(path) => path
-    :failed(reason) => fail folder.error("", reason)
+fn is_link(path: Path) -> Bool { io.stat_no_follow(path)?.kind is some(:link) }
+
+fn Place.real(path: Path) -> Place {
+  real_path = io.real_path(path)
+  names = real_path.split('/').filter(name => not name.is_empty()).map(name => "{name}")
+  Place { from: :top_of_disk, names }
+}
+
+fn Place.parent(self) -> Place {
+  var parent = if @from is :working_folder and @names.is_empty() { Place.real(".") } else { self }
+  _ = parent.names.pop()
+  parent
+}
+
+fn Place.holds(self, folder: io.Folder) -> Bool {
+  origin = io.Folder.open_to_read(if @from is :top_of_disk { "/" } else { "." })
+  found = origin.stat(@names.join("/")) catch e {
+    if tree.is_gone(e) { return false }
+    fail e
   }
+
+  found is some(there) and folder.stat() is some(opened) and there.is_same_file(opened)
 }

@@ -78,3 +78,27 @@ build 0 'rm -r out; mkdir out; echo > out/a
 # A link in the tree's place leads out of it.
 build 125 'rm -r out; ln -s outside out; sleep 0.3'
 expect_late outside/file
+
+# Runs the tool on the tree $2, with the shell line $3 as the build, and checks the exit code.
+build_in() {
+  code=0
+  timeout 120 "$PROGRAM" --quiet 50ms "$2" -- sh -c "$3" 2> err || code=$?
+  [ "$code" = "$1" ] || fail "$3: expected exit code $1, but got $code"
+}
+
+# So does one in the place of any other name in the tree's path, even if that was missing.
+mkdir -p other/out q p/out
+touch other/secret other/out/secret
+build_in 125 q/. 'rm -r q; ln -s other q; sleep 0.3'
+build_in 125 p/out 'rm -r p; ln -s other p; sleep 0.3'
+build_in 125 "$PWD/missing/out" 'ln -s other missing; sleep 0.3'
+expect_late other/secret
+expect_late other/out/secret
+
+# A link that was there at the start is the user's choice, and the working folder may move.
+odd=$(printf 'x\377')
+mkdir "$odd" work
+ln -s "$odd" chosen
+build_in 0 chosen/out 'mkdir chosen/out; touch chosen/out/a'
+(cd work; build_in 0 out 'mv ../work ../moved; mkdir out; touch out/a')
+expect_clamped "$odd/out/a" moved/out/a
