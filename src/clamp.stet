@@ -43,6 +43,15 @@ pub type Outcome = gone | waiting(Wait) | settled(Snapshot, Verdict)
 
 // Clamps the file at the relative path `name` if it may, and says what became of it.
 pub fn attempt(top: io.Folder, name: Str, wait: Wait, rules: Rules) -> Outcome {
+  // It only gets to a file from `top`, by a call that follows no link.
+  claim never uses files except [
+    io.Folder.with_parent,
+    file_details.metadata_in,
+    io.Folder.is_open_for_writing,
+    file_details.set_metadata,
+  ]
+  claim before io.Folder.with_parent(start, path, _) { identical(start, top) and path == name }
+
   // One handle on the parent serves every step, so all of them are about the same folder.
   top.with_parent(name, (folder, base) => attempt_in(folder, base, wait, rules)) catch e {
     if tree.is_gone(e) { :gone } else { :settled(wait.file, :failed(:refused(e.reason))) }
@@ -50,6 +59,16 @@ pub fn attempt(top: io.Folder, name: Str, wait: Wait, rules: Rules) -> Outcome {
 }
 
 fn attempt_in(folder: io.Folder, name: Str, wait: Wait, rules: Rules) -> Outcome {
+  // The looks, the check for writers and the clamp are all of one name in one folder.
+  claim before tree.look(parent, target) { identical(parent, folder) and target == name }
+  claim before io.Folder.is_open_for_writing(parent, target) {
+    identical(parent, folder) and target == name
+  }
+
+  claim before file_details.set_metadata<io.Folder>(parent, target, _, _, _, _, _) {
+    identical(parent, folder) and target == name
+  }
+
   // Each time is lowered to the epoch or kept, and a file that's early isn't touched.
   claim before file_details.set_metadata(_, target, _, modified, accessed, _, _) {
     target == name

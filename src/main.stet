@@ -3,17 +3,18 @@
 // Clamps the times of the files that are written in TREE, as each one settles.
 import cli
 import exec
+import file_details
+import file_trees
+import file_watch
 import io
 import settings
 import ./clamp { Rules }
 import ./follower { Follower }
+import ./root { Root }
 import ./session
 import ./summary
 import ./times { Epoch }
 import ./tree { FileId }
-
-// The claims of `clamp.attempt_in` cover every change to the disk, apart from the build's own.
-claim never uses files except [files.read, io.Folder.open_to_edit, clamp.attempt_in, exec.start]
 
 // Lowers the times of each file that's written in TREE to the release epoch, once it's quiet and
 // closed. It runs COMMAND, which goes after --, and exits with its status. With no COMMAND, it
@@ -67,4 +68,47 @@ fn main() -> u8 {
   }
 
   session.run(follower, options.command, options.max_wait)
+}
+
+// The claims of `clamp.attempt_in` cover every change to the disk, apart from the build's own.
+claim never uses files except [files.read, Root.open, clamp.attempt_in, exec.start]
+claim never uses files except [files.read, io.Folder.open_to_edit, clamp.attempt, exec.start]
+
+// The limits let it read anything, but it only asks about names, and never reads a file's contents.
+claim never uses files except [
+  // These take a path, and so may follow a link.
+  io.stat,
+  io.stat_no_follow,
+  io.real_path,
+  io.Folder.open_to_read,
+  io.Folder.open_to_edit,
+  file_watch.watch_tree,
+  file_watch.TreeWatch.next,
+  // These work below an open folder, and follow none.
+  io.Folder.stat,
+  io.Folder.with_parent,
+  io.Folder.is_open_for_writing,
+  file_details.metadata_in,
+  file_details.set_metadata,
+  file_trees.walk_in,
+  file_trees.metadata_of,
+  exec.start,
+]
+
+// The tree's places are worked out once, from the path on the command line, before the build
+// starts.
+claim before Root.new(path) {
+  Root.new never called
+    and exec.start never called
+    and last cli.read<Options> returned options
+    and path == options.tree.setting()
+}
+
+// Files are only clamped and listed below a folder that was found at one of those places.
+claim before clamp.attempt(top, _, _, _) { is_top(top) }
+claim before tree.list(top) { is_top(top) }
+claim before Root.open(root) { last Root.new returned root }
+
+spec fn is_top(folder: io.Folder) -> Bool {
+  any Root.open(_) returned top { identical(top, folder) }
 }

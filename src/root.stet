@@ -12,6 +12,10 @@ import ./tree
 data Place { from: Origin, names: List<Text> = [] }
 type Origin = working_folder | top_of_disk
 
+fn Origin.path(self) -> Path {
+  if self is :top_of_disk { "/" } else { "." }
+}
+
 pub type Root {
   pub readonly path: Path,
   // The first is the path as it's written. Each link that was on it at the start adds one, which
@@ -43,6 +47,11 @@ pub fn Root.new(path: Setting) -> Root {
 
 // Fails with :link if a link that wasn't there at the start has led the path somewhere else.
 pub fn Root.open(self) -> io.Folder {
+  // The folder that's returned has just been found at one of the places.
+  claim if succeeds {
+    last Place.holds(place, folder) returned true and @places.has(place) and folder == result
+  }
+
   folder = io.Folder.open_to_edit(@path)
 
   // The test is about the open folder, so a swap after the open can't fool it.
@@ -68,7 +77,20 @@ fn Place.parent(self) -> Place {
 }
 
 fn Place.holds(self, folder: io.Folder) -> Bool {
-  origin = io.Folder.open_to_read(if @from is :top_of_disk { "/" } else { "." })
+  // `Folder.stat` follows no link, and a folder's device and inode say which one it is.
+  claim if succeeds and result {
+    any io.Folder.stat(origin, names) returned some(there) {
+      any io.Folder.open_to_read(path) returned start {
+        path == @from.path() and identical(start, origin)
+      }
+        and names == @names.join("/")
+        and last io.Folder.stat(folder, "") returned some(opened)
+        and there.device == opened.device
+        and there.inode == opened.inode
+    }
+  }
+
+  origin = io.Folder.open_to_read(@from.path())
   found = origin.stat(@names.join("/")) catch e {
     if tree.is_gone(e) { return false }
     fail e
