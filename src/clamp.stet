@@ -13,7 +13,7 @@ pub data Rules {
 }
 
 // What the last attempt found, if there has been one since the file changed.
-pub type Writer = unchecked | open | closed
+pub type Writer = unchecked | open | closed | unknown
 
 // A file that's settling. It already looked like `file` at the time `since`.
 //
@@ -102,9 +102,9 @@ fn attempt_in(folder: io.Folder, name: Str, wait: Wait, rules: Rules) -> Outcome
         and file.changed == wait.file.changed)
   }
 
-  // A file is never found closed against the system's word.
+  // A file is only found closed on the system's word.
   claim if succeeds and result is :waiting(next) and next != wait and next.writer is :closed {
-    io.Folder.is_open_for_writing never returned some(true)
+    next.file.kind is :link or last io.Folder.is_open_for_writing(_, name) returned some(false)
   }
 
   // A file only counts as done if the last look at it found early times.
@@ -119,11 +119,11 @@ fn attempt_in(folder: io.Folder, name: Str, wait: Wait, rules: Rules) -> Outcome
   if file.kind is not (:file | :link) { return :settled(file, :special) }
   if rules.own_outputs.has(file.id) { return :settled(file, :failed(:own_output)) }
 
-  has_writer = if file.kind is :link { some(false) } else { folder.is_open_for_writing(name) }
-  if has_writer is some(true) { return wait_again(file, :open) }
-  if wait.writer is not :closed { return wait_again(file, :closed) }
+  writer = if file.kind is :link { Writer.closed } else { find_writer(folder, name) }
+  if writer is :open { return wait_again(file, writer) }
+  if wait.writer is not :closed and wait.writer != writer { return wait_again(file, writer) }
   if not file.times.are_late(rules.epoch) { return :settled(file, :already_early) }
-  if has_writer is none { return :settled(file, :failed(:writers_unknown)) }
+  if writer is :unknown { return :settled(file, :failed(:writers_unknown)) }
 
   lowered = file.times.clamped(rules.epoch)
   file_details.set_metadata(folder, name, modified: lowered.modified, accessed: lowered.accessed)
@@ -138,6 +138,11 @@ fn attempt_in(folder: io.Folder, name: Str, wait: Wait, rules: Rules) -> Outcome
   } else {
     wait_again(clamped)
   }
+}
+
+fn find_writer(folder: io.Folder, name: Str) -> Writer {
+  is_open = folder.is_open_for_writing(name) else return :unknown
+  if is_open { :open } else { :closed }
 }
 
 fn wait_again(file: Snapshot, writer: Writer = :unchecked) -> Outcome {

@@ -140,3 +140,27 @@ test "with too few watches, the tree is scanned instead" {
   follower.run_for(2s)
   expect is_clamped("out/lib/a") and not is_clamped("out/old") and Log.lines.size == 1
 }
+
+test "a file isn't taken for closed while the system can't tell" {
+  var follower = start()
+  writer = start_writing("a")
+  FileInfo.has_writer_in.answer_next(:unknown)
+  follower.run_for(1.9s)
+  _ = tasks.sleep(0.3s)
+  _ = take writer
+  follower.advance([])
+  expect FileControl.set_times_in never called
+  follower.run_for(3s)
+  expect is_clamped("out/a")
+}
+
+test "if the system can never tell, a late file fails and an early one is skipped" {
+  var follower = start()
+  for name in ["late", "early"] { write(name) }
+  set_times("early", at(5, 5))
+  for _ in 0..4 { FileInfo.has_writer_in.answer_next(:unknown) }
+
+  follower.run_for(3s)
+  expect follower.verdict("late") == :failed(:writers_unknown) and not is_clamped("out/late")
+  expect follower.verdict("early") == :already_early
+}
