@@ -4,29 +4,13 @@ import io
 import system { FsError }
 import ./times { Epoch }
 import ./tree { FileId, Snapshot }
+import ./waits { Wait, Writer }
 
 pub data Rules {
   epoch: Epoch,
   quiet: Duration,
   // The files that this process holds open for writing. A wait for one of them would never end.
   own_outputs: List<FileId> = [],
-}
-
-// What the last attempt found, if there has been one since the file changed.
-pub type Writer = unchecked | open | closed | unknown
-
-// A file that's settling. It already looked like `file` at the time `since`.
-//
-// A write through a memory map may leave no trace, and the watch may report its close late. So the
-// quiet interval only counts from an attempt that found the file closed.
-pub data Wait { file: Snapshot, since: MonotonicTime, writer: Writer = :unchecked }
-
-// A check for writers takes a brief lease, which can get in the way of an open. So it isn't made
-// right after a change, when the build is likeliest to open the file again.
-const first_check_delay = 50ms
-
-pub fn Wait.is_over(self, now: MonotonicTime, quiet: Duration) -> Bool {
-  now - @since >= if @writer is :unchecked { first_check_delay } else { quiet }
 }
 
 // Why a settled file that needs a clamp didn't get one.
@@ -51,6 +35,10 @@ pub fn attempt(top: io.Folder, name: Str, wait: Wait, rules: Rules) -> Outcome {
     file_details.set_metadata,
   ]
   claim before io.Folder.with_parent(start, path, _) { identical(start, top) and path == name }
+
+  // The wait and the rules are passed on as they came, and a new wait comes back as it was made.
+  claim before attempt_in(_, _, its_wait, its_rules) { its_wait == wait and its_rules == rules }
+  claim if result is :waiting(_) { last attempt_in returned outcome and outcome == result }
 
   // One handle on the parent serves every step, so all of them are about the same folder.
   top.with_parent(name, (folder, base) => attempt_in(folder, base, wait, rules)) catch e {
@@ -102,9 +90,22 @@ fn attempt_in(folder: io.Folder, name: Str, wait: Wait, rules: Rules) -> Outcome
         and file.changed == wait.file.changed)
   }
 
-  // A file is only found closed on the system's word.
+  // The clock is read first, then comes the look, and the check for writers is last.
+  claim before file_details.set_metadata(_, _, _, _, _, _, _) {
+    (after Clock.monotonic returned _ { tree.look called })
+      and (after tree.look(_, _) returned some(file) {
+        file.kind is :link or io.Folder.is_open_for_writing called
+      })
+  }
+
+  // A file is only found closed on the system's word. Its new wait has what the look saw, and a
+  // time from after both.
   claim if succeeds and result is :waiting(next) and next != wait and next.writer is :closed {
-    next.file.kind is :link or last io.Folder.is_open_for_writing(_, name) returned some(false)
+    (next.file.kind is :link or last io.Folder.is_open_for_writing(_, name) returned some(false))
+      and (last tree.look(_, name) returned some(file) and file == next.file)
+      and (last Clock.monotonic returned now and now == next.since)
+      and (after tree.look returned _ { Clock.monotonic called })
+      and (after io.Folder.is_open_for_writing returned _ { Clock.monotonic called })
   }
 
   // A file only counts as done if the last look at it found early times.
@@ -146,5 +147,5 @@ fn find_writer(folder: io.Folder, name: Str) -> Writer {
 }
 
 fn wait_again(file: Snapshot, writer: Writer = :unchecked) -> Outcome {
-  :waiting(Wait { file, since: Clock.monotonic(), writer })
+  :waiting(Wait.checked(file, Clock.monotonic(), writer))
 }

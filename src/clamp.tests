@@ -12,7 +12,7 @@ const rules = Rules { epoch, quiet: 2s }
 // The wait of a file that has just been found closed.
 fn begin_wait(name: Str) -> Wait {
   file = tree.look(top(), name) else panic("the file is missing")
-  Wait { file, since: Clock.monotonic(), writer: :closed }
+  Wait.checked(file, Clock.monotonic(), :closed)
 }
 
 fn attempt_after(time: Duration, name: Str, wait: Wait) -> Outcome {

@@ -1,9 +1,10 @@
 // Keeps track of which files are waiting to settle, and what became of the others. It uses no
 // ports.
 import system { FileTime }
-import ./clamp { Outcome, Rules, Verdict, Wait }
+import ./clamp { Outcome, Rules, Verdict }
 import ./times { Epoch }
 import ./tree { FileId, Snapshot }
+import ./waits { Wait }
 
 // A file that needs nothing more for as long as it looks like `file`.
 pub data Done { file: Snapshot, verdict: Verdict }
@@ -47,9 +48,9 @@ pub fn Ledger.due(self, now: MonotonicTime) -> List<Text> {
 
 // Starts a file's wait, whatever was known of it. `now` has to be read after the look.
 pub fn Ledger.restart(edit self, name: Str, file: Snapshot, now: MonotonicTime) {
-  claim @waiting.get(name) == Wait { file, since: now }
+  claim @waiting.get(name) == Wait.unchecked(file, now)
 
-  @record(name, :waiting(Wait { file, since: now }))
+  @record(name, :waiting(Wait.unchecked(file, now)))
 }
 
 // Starts a file's wait if this look shows anything new.

@@ -28,7 +28,7 @@ fn with_a_clamped() -> Ledger {
 // The file was found closed at one second.
 fn with_a_waiting() -> Ledger {
   var ledger = Ledger.new(rules, Map())
-  ledger.record("a", :waiting(Wait { file: written(1), since: time(1), writer: :closed }))
+  ledger.record("a", :waiting(Wait.checked(written(1), time(1), :closed)))
   ledger
 }
 
@@ -41,7 +41,7 @@ test "a closed file is due after the quiet interval, however often it's seen mea
 test "a change starts the wait again, and so does a write that left no trace" {
   var ledger = with_a_waiting()
   ledger.observe("a", written(2), time(2))
-  expect ledger.waiting["a"] == Wait { file: written(2), since: time(2), writer: :unchecked }
+  expect ledger.waiting["a"] == Wait.unchecked(written(2), time(2))
   ledger.restart("a", written(2), time(3))
   expect ledger.due(time(3)).is_empty() and ledger.due(time(4)) == ["a"]
 }

@@ -15,6 +15,7 @@ import ./session
 import ./summary
 import ./times { Epoch }
 import ./tree { FileId }
+import ./waits { Wait }
 
 // Lowers the times of each file that's written in TREE to the release epoch, once it's quiet and
 // closed. It runs COMMAND, which goes after --, and exits with its status. With no COMMAND, it
@@ -39,6 +40,11 @@ type Quiet = Duration where it > 0s, "has to be more than 0s"
 type MaxWait = Duration where it >= 0s, "can't be negative"
 
 fn choose_epoch(option: Epoch?) -> Epoch {
+  claim if option is some(epoch) { succeeds and result == epoch }
+  claim if option is none and succeeds {
+    last settings.int returned some(seconds) and result == seconds
+  }
+
   if option is some(epoch) { return epoch }
   seconds = settings.int("SOURCE_DATE_EPOCH", min: 0) catch _ {
     fail cli.invalid("timeclamp", "SOURCE_DATE_EPOCH has to be a whole number, 0 or more")
@@ -111,4 +117,15 @@ claim before Root.open(root) { last Root.new returned root }
 
 spec fn is_top(folder: io.Folder) -> Bool {
   any Root.open(_) returned top { identical(top, folder) }
+}
+
+// The claims of `clamp.attempt_in` cover every wait that says a file was found closed.
+claim never uses Wait.checked except [clamp.attempt_in]
+
+// Each attempt goes by the quiet interval and the epoch that the user asked for.
+claim before clamp.attempt(_, _, _, rules) {
+  last cli.read<Options> returned options
+    and rules.quiet == options.quiet
+    and last choose_epoch(options.epoch) returned epoch
+    and rules.epoch == epoch
 }

@@ -1,7 +1,8 @@
 // What the tool says at the end of a run, and the code that it exits with.
 import io
-import ./clamp { Problem, Verdict, Wait }
+import ./clamp { Problem, Verdict }
 import ./ledger { Ledger }
+import ./waits { Wait }
 
 // The exit code for a failure of this tool's own, as in env and timeout.
 pub const own_failure: u8 = 125

@@ -1,7 +1,8 @@
 import system { FileTime }
-import ./clamp { Outcome, Rules, Writer }
+import ./clamp { Outcome, Rules }
 import ./helpers { at, epoch }
 import ./tree { FileId, Snapshot }
+import ./waits { Writer }
 
 fn file(inode: Int) -> Snapshot {
   id = FileId { device: 1, inode }
@@ -9,7 +10,7 @@ fn file(inode: Int) -> Snapshot {
 }
 
 fn waiting(writer: Writer) -> Outcome {
-  :waiting(Wait { file: file(0), since: MonotonicTime.distant_past(), writer })
+  :waiting(Wait.checked(file(0), MonotonicTime.distant_past(), writer))
 }
 
 fn ledger_of(verdicts: [Verdict]) -> Ledger {
