@@ -11,6 +11,7 @@ import ./clamp { Rules }
 import ./ledger { Ledger }
 import ./root { Root }
 import ./tree
+import ./waits { Wait }
 
 // How often the waiting files are checked for one that's due.
 const tick = 50ms
@@ -40,6 +41,12 @@ pub type Follower {
   // The files that were found to be due, and haven't been tried yet.
   due: List<Text> = [],
 }
+  // Only `advance` can give a file a wait that allows a clamp.
+  claim every pub method except [advance] {
+    every name, wait in @files.waiting {
+      wait.writer is :unchecked or (old @files).waiting.get(name) == wait
+    }
+  }
 
 // The tree needn't exist yet. Nothing fails after this, so that no trouble here can cut a build
 // short. What can't be clamped ends up in `files` or `unreadable`.
@@ -56,6 +63,8 @@ pub fn Follower.start(path: Setting, rules: Rules) -> Follower {
 
 // Waits briefly for changes, which the caller has to pass to `advance`. A cancel loses none.
 pub fn Follower.wait(edit self) -> List<Change> {
+  claim every TreeWatch.next(_) returned batch { batch is none or batch == result }
+
   if @due.is_empty() { _ = tasks.sleep(gathering_time) }
   time = if @due.is_empty() { tick } else { 1ms }
   if edit @source is :watching(watch, _) {
@@ -70,6 +79,16 @@ pub fn Follower.wait(edit self) -> List<Change> {
 
 // Takes note of the changes, and clamps some of the files that are due.
 pub fn Follower.advance(edit self, changes: [Change]) {
+  // A write, or a writer's close, ends the wait that the file had. That wait is neither used for
+  // an attempt nor kept for a later one.
+  claim before clamp.attempt(_, name, wait, _) {
+    is_new(name, wait) or outlasts(old @files, changes, name, wait)
+  }
+
+  claim every name, wait in @files.waiting {
+    is_new(name, wait) or outlasts(old @files, changes, name, wait)
+  }
+
   top = @root.open() catch e { return @lose_tree(e) }
   if changes.any(change => change.kind is :watch_ended) { @source = :detached }
   @note(top, changes)
@@ -123,7 +142,18 @@ fn attach(path: Path, top: io.Folder) -> Source {
 }
 
 fn Follower.note(edit self, top: io.Folder, changes: [Change]) {
-  for name, was_written in changed_files(changes) {
+  claim every name, wait in @files.waiting {
+    wait.writer is :unchecked or outlasts(old @files, changes, name, wait)
+  }
+
+  written = changed_files(changes)
+  for name, was_written in written {
+    invariant every other, wait in @files.waiting {
+      wait.writer is :unchecked
+        or ((old @files).waiting.get(other) == wait
+          and (_rest.has(other) or written.get(other) != true))
+    }
+
     // A file that can't be looked at is forgotten, and the next sweep finds it or reports it.
     match tree.look(top, name) catch _ { none } {
       none => @files.record(name, :gone)
@@ -136,8 +166,16 @@ fn Follower.note(edit self, top: io.Folder, changes: [Change]) {
 // The files that the changes name, and whether each was written. Any other change has to show in
 // the file's metadata, because this tool's own clamps are reported too.
 fn changed_files(changes: [Change]) -> Map<Text, Bool> {
+  claim every name: Text {
+    if reports_write(changes, name) { result.get(name) == true }
+  }
+
   var names = Map<Text, Bool>()
-  for change in changes {
+  for at, change in changes {
+    invariant every name: Text {
+      if reports_write(changes[..at], name) { names.get(name) == true }
+    }
+
     if change.is_folder or change.name.is_empty() { continue }
     edit was_written = names.get_or_insert(system.decode_file_name(change.name), false)
     if change.kind is :written | :closed_after_write { was_written = true }
@@ -147,9 +185,41 @@ fn changed_files(changes: [Change]) -> Map<Text, Bool> {
 }
 
 fn Follower.clamp_due(edit self, top: io.Folder) {
+  claim before clamp.attempt(_, name, wait, _) {
+    is_new(name, wait) or (old @files).waiting.get(name) == wait
+  }
+
+  claim every name, wait in @files.waiting {
+    is_new(name, wait) or (old @files).waiting.get(name) == wait
+  }
+
   if @due.is_empty() { @due = @files.due(Clock.monotonic()) }
   for name in @due.split_off(max(@due.size - batch_size, 0)) {
+    invariant every other, its_wait in @files.waiting {
+      is_new(other, its_wait) or (old @files).waiting.get(other) == its_wait
+    }
+
     wait = @files.waiting.get(name) else continue  // It has been removed since it fell due.
     @files.record(name, clamp.attempt(top, name, wait, @files.rules))
   }
+}
+
+// The file had this wait in `earlier`, and none of the changes is a write to it.
+spec fn outlasts(earlier: Ledger, changes: [Change], name: Str, wait: Wait) -> Bool {
+  earlier.waiting.get(name) == wait and not reports_write(changes, name)
+}
+
+spec fn reports_write(changes: [Change], name: Str) -> Bool {
+  any change in changes {
+    change.kind is :written | :closed_after_write
+      and not change.is_folder
+      and not change.name.is_empty()
+      and system.decode_file_name(change.name) == name
+  }
+}
+
+// The wait allows no clamp, or else an attempt during this call has returned it.
+spec fn is_new(name: Str, wait: Wait) -> Bool {
+  wait.writer is :unchecked
+    or any clamp.attempt(_, tried, _, _) returned :waiting(next) { tried == name and next == wait }
 }

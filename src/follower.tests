@@ -66,6 +66,17 @@ test "a close that the watch hasn't reported yet still gets its quiet interval" 
   expect FileControl.set_times_in never called
 }
 
+test "a writer that comes and goes without a trace starts the interval again" {
+  var follower = start()
+  write("a")
+  follower.run_for(1.9s)
+  _ = top().open_to_write("a", durable: false)
+  follower.run_for(1.9s)
+  expect FileControl.set_times_in never called
+  follower.run_for(1s)
+  expect is_clamped("out/a")
+}
+
 test "a file that's renamed is clamped under its new name" {
   var follower = start()
   write("a.tmp")

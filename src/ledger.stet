@@ -30,6 +30,12 @@ pub type Ledger {
 }
   // No file is counted twice.
   claim every name, _ in @waiting { not @done.has(name) }
+  // Only the outcome of an attempt can give a file a wait that allows a clamp.
+  claim every method except [record] {
+    every name, wait in @waiting {
+      wait.writer is :unchecked or (old @waiting).get(name) == wait
+    }
+  }
 
 // `existing` has the files that were there before the run.
 pub fn Ledger.new(rules: Rules, existing: Map<Text, Snapshot>) -> Ledger {

@@ -122,6 +122,9 @@ spec fn is_top(folder: io.Folder) -> Bool {
 // The claims of `clamp.attempt_in` cover every wait that says a file was found closed.
 claim never uses Wait.checked except [clamp.attempt_in]
 
+// Those of `Follower.advance` cover every wait that an attempt is given.
+claim never uses clamp.attempt except [Follower.advance]
+
 // Each attempt goes by the quiet interval and the epoch that the user asked for.
 claim before clamp.attempt(_, _, _, rules) {
   last cli.read<Options> returned options

@@ -77,6 +77,12 @@ fn Session.explain_long_wait(edit self, start: MonotonicTime) {
 }
 
 fn Session.step(edit self, signals: SignalQueue) {
+  // The follower is given all the changes that it has waited for.
+  claim Follower.advance called
+  claim before Follower.advance(_, changes) {
+    any Follower.wait(_) returned batch { batch == changes }
+  }
+
   (changes, received) = tasks.cancel_when_with(
     edit @build,
     () => tasks.race(() => @follower.wait(), () => signals.next()),
