@@ -38,6 +38,8 @@ pub type Follower {
   pub readonly files: Ledger,
   // What the last sweep couldn't look at.
   pub readonly unreadable: List<io.Error> = [],
+  // No file has been tried or forgotten since the last sweep.
+  pub readonly is_swept: Bool = false,
   // The files that were found to be due, and haven't been tried yet.
   due: List<Text> = [],
 }
@@ -111,12 +113,14 @@ pub fn Follower.sweep(edit self) {
   listing = tree.list(@root.open()) catch e { return @lose_tree(e) }
   @files.observe_all(listing.files, Clock.monotonic())
   @unreadable = listing.unreadable
+  @is_swept = true
 }
 
 fn Follower.lose_tree(edit self, take failure: io.Error) {
   @source = :detached
   @files.observe_all(Map(), Clock.monotonic())
   @unreadable = [failure]
+  @is_swept = true
   @due.clear()
 }
 
@@ -154,13 +158,23 @@ fn Follower.note(edit self, top: io.Folder, changes: [Change]) {
           and (_rest.has(other) or written.get(other) != true))
     }
 
-    // A file that can't be looked at is forgotten, and the next sweep finds it or reports it.
-    match tree.look(top, name) catch _ { none } {
-      none => @files.record(name, :gone)
+    found = tree.look(top, name) catch _ {
+      @forget(name)  // The next sweep finds it or reports it.
+      continue
+    }
+
+    match found {
+      // A file that came and went unseen calls for no sweep, or a daemon's could prolong the run.
+      none => if @files.has(name) { @forget(name) }
       some(file) if was_written => @files.restart(name, file, Clock.monotonic())
       some(file) => @files.observe(name, file, Clock.monotonic())
     }
   }
+}
+
+fn Follower.forget(edit self, name: Str) {
+  @files.record(name, :gone)
+  @is_swept = false
 }
 
 // The files that the changes name, and whether each was written. Any other change has to show in
@@ -201,6 +215,7 @@ fn Follower.clamp_due(edit self, top: io.Folder) {
 
     wait = @files.waiting.get(name) else continue  // It has been removed since it fell due.
     @files.record(name, clamp.attempt(top, name, wait, @files.rules))
+    @is_swept = false
   }
 }
 

@@ -47,6 +47,8 @@ pub fn Ledger.new(rules: Rules, existing: Map<Text, Snapshot>) -> Ledger {
 
 pub fn Ledger.is_settled(self) -> Bool { @waiting.is_empty() }
 
+pub fn Ledger.has(self, name: Str) -> Bool { @waiting.has(name) or @done.has(name) }
+
 // The files that are ready for an attempt.
 pub fn Ledger.due(self, now: MonotonicTime) -> List<Text> {
   @waiting.filter_map((name, wait) => if wait.is_over(now, @rules.quiet) { name } else { none })

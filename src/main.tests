@@ -139,6 +139,31 @@ test "a file that's rewritten while another is awaited is clamped again" {
   expect code == 0 and is_clamped("out/a") and has_logged("2 clamped")
 }
 
+test "a file that's rewritten around the last listing, and can't be looked at, is a failure" {
+  code = run_beside("out make", () => {
+    write("a")
+    pause(9s + 1ms * each(0..20))
+    write("a")
+    Fs.denied = ["out/a"]
+  })
+
+  expect code == 125 and has_logged("failed: \"a\": access is denied")
+}
+
+test "a daemon whose files come and go unseen doesn't hold up the end" {
+  code = run_beside("out brief", () => {
+    for _ in 0..100 {
+      write("lock")
+      top().remove("lock", durable: false)
+      pause(10ms)
+    }
+
+    expect has_logged("0 clamped")
+  })
+
+  expect code == 0
+}
+
 test "a signal goes to the build, and what it wrote is still clamped" {
   Signals.after(1.5s, :term)
   expect run_beside("out make", () => write("a")) == 128 + 15

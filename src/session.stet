@@ -54,7 +54,7 @@ fn Session.settle(edit self, max_wait: Duration?, signals: SignalQueue) {
     if @follower.files.is_settled() {
       // The watch knows of a file that changed after the sweep had passed it.
       @step(signals)
-      if @follower.files.is_settled() { return }
+      if @follower.files.is_settled() and @follower.is_swept { return }
     }
 
     while not @follower.files.is_settled() and not @should_give_up(start, max_wait) {
