@@ -46,7 +46,7 @@ pub fn Build.take_exit_code(edit self) -> u8? {
 
 // The status as a shell reports it.
 fn shell_code(status: exec.ExitStatus) -> u8 {
-  claim if status is :exited(code) { result == code } else { result != 0 }
+  claim is_code_of(status, result)
 
   match status {
     :exited(code) => u8(code)
@@ -54,6 +54,14 @@ fn shell_code(status: exec.ExitStatus) -> u8 {
     :failed(:missing) => 127
     :failed(_) | :not_runnable => 126
     :timed_out | :needs_terminal | :too_large | :canceled => summary.own_failure
+  }
+}
+
+pub spec fn is_code_of(status: exec.ExitStatus, code: Int) -> Bool {
+  match status {
+    :exited(its_code) => code == its_code
+    :killed(signal) => code == 128 + signal and code != 0
+    else => code != 0
   }
 }
 

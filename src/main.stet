@@ -1,6 +1,7 @@
 // timeclamp [--epoch SECONDS] [--quiet DURATION] [--max-wait DURATION] TREE [-- COMMAND...]
 //
 // Clamps the times of the files that are written in TREE, as each one settles.
+import children { Children }
 import cli
 import exec
 import file_details
@@ -8,6 +9,7 @@ import file_trees
 import file_watch
 import io
 import settings
+import ./build
 import ./clamp { Rules }
 import ./follower { Follower }
 import ./root { Root }
@@ -64,6 +66,21 @@ fn own_outputs() -> List<FileId> {
 }
 
 fn main() -> u8 {
+  // If there's a command, a success means that it was seen to exit with 0. `cli.report` is for a
+  // command line that's refused.
+  claim if result == 0 {
+    (cli.report called and exec.start never called)
+      or (last cli.read<Options> returned options and options.command.is_empty())
+      or (last Children<()>.next returned some(:exited(_, ended)) and ended.status is :exited(0))
+  }
+
+  // If the build fails, its status is the tool's.
+  claim every Children<()>.next(_) returned event {
+    if event is some(:exited(_, ended)) and ended.status is not :exited(0) {
+      build.is_code_of(ended.status, result)
+    }
+  }
+
   options = cli.read<Options>("timeclamp") catch e { return cli.report(e) }
   epoch = choose_epoch(options.epoch) catch e { return cli.report(e) }
   rules = Rules { epoch, quiet: options.quiet, own_outputs: own_outputs() }

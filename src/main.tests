@@ -170,6 +170,13 @@ test "a signal goes to the build, and what it wrote is still clamped" {
   expect Exec.signals == [:term] and is_clamped("out/a")
 }
 
+test "a signal that comes as the build fails doesn't hide the failure" {
+  // At a terminal, Ctrl-C isn't passed on, so the build always gets to its own end.
+  Terminal.attached = true
+  Signals.after(9.99s + 1ms * each(0..30), :int)
+  expect run("out make broken") == 3
+}
+
 test "Ctrl-C is only passed on if no terminal has sent it to the build" {
   is_at_terminal = each(true, false)
   Terminal.is_terminal.answer_next(is_at_terminal)

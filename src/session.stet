@@ -16,7 +16,6 @@ const signal_echo = 100ms
 type Session {
   follower: Follower,
   build: Build = Build.absent(),
-  build_code: u8? = none,
   // A signal has arrived during the present stage, and there was no build to pass it to.
   is_interrupted: Bool = false,
   last_signal_at: MonotonicTime = MonotonicTime.distant_past(),
@@ -29,20 +28,33 @@ pub fn run(take follower: Follower, command: [Text], max_wait: Duration?) -> u8 
 
   // Signals are caught no sooner than this. A Ctrl-C from before the build began would be lost,
   // since it isn't passed on at a terminal.
-  sockets.receive_signals([:int, :term, :hup], signals => {
-    if command is [program, ..] { session.build = Build.start(program, command[1..]) }
-    while session.build_code is none and not session.is_interrupted { session.step(signals) }
-
+  build_code = sockets.receive_signals([:int, :term, :hup], signals => {
+    code = session.follow(command, signals)
     session.is_interrupted = false
     session.settle(max_wait, signals)
+    code
   })
 
   for line in summary.lines(session.follower.files, session.follower.unreadable) {
     Log.line("timeclamp: {line}")
   }
 
-  build_code = session.build_code else 0  // With no build, only the files decide.
   summary.exit_code(build_code, session.follower.files, session.follower.unreadable)
+}
+
+// Follows the tree until the build ends, and returns its exit code.
+fn Session.follow(edit self, command: [Text], signals: SignalQueue) -> u8 {
+  [program, ..] = command else {
+    while not @is_interrupted { @step(signals) }
+
+    return 0  // With no build, only the files decide.
+  }
+
+  @build = Build.start(program, command[1..])
+  loop {
+    @step(signals)
+    if @build.take_exit_code() is some(code) { return code }
+  }
 }
 
 // Goes on until a sweep of the whole tree finds nothing to do, a signal arrives or time is up.
@@ -89,7 +101,6 @@ fn Session.step(edit self, signals: SignalQueue) {
     (edit build) => build.wait(),
   )
   if received is some(signal) { @handle_signal(signal) }
-  if @build.take_exit_code() is some(code) { @build_code = code }
   @follower.advance(changes)
 }
 
