@@ -25,8 +25,17 @@ pub type Verdict =
 
 pub type Outcome = gone | waiting(Wait) | settled(Snapshot, Verdict)
 
+// An attempt never skips a file as unchanged, and only as special if it is.
+pub spec fn Outcome.is_justified(self) -> Bool {
+  if self is :settled(file, verdict) {
+    verdict is not :unchanged and (verdict is not :special or file.kind is not (:file | :link))
+  }
+}
+
 // Clamps the file at the relative path `name` if it may, and says what became of it.
 pub fn attempt(top: io.Folder, name: Str, wait: Wait, rules: Rules) -> Outcome {
+  claim result.is_justified()
+
   // It only gets to a file from `top`, by a call that follows no link.
   claim never uses files except [
     io.Folder.with_parent,
@@ -112,6 +121,8 @@ fn attempt_in(folder: io.Folder, name: Str, wait: Wait, rules: Rules) -> Outcome
   claim if succeeds and result is :settled(file, :clamped | :already_early) {
     not file.times.are_late(rules.epoch) and last tree.look(_, name) returned some(file)
   }
+
+  claim if succeeds { result.is_justified() }
 
   // The clock is read before the look, so that the two looks span the whole interval.
   if not wait.is_over(Clock.monotonic(), rules.quiet) { return :waiting(wait) }

@@ -43,6 +43,7 @@ pub type Follower {
   // The files that were found to be due, and haven't been tried yet.
   due: List<Text> = [],
 }
+  claim every method { @files.has_same_start(old @files) }
   // Only `advance` can give a file a wait that allows a clamp.
   claim every pub method except [advance] {
     every name, wait in @files.waiting {
@@ -53,6 +54,13 @@ pub type Follower {
 // The tree needn't exist yet. Nothing fails after this, so that no trouble here can cut a build
 // short. What can't be clamped ends up in `files` or `unreadable`.
 pub fn Follower.start(path: Setting, rules: Rules) -> Follower {
+  // The files that count as old are those of a listing.
+  claim if succeeds {
+    every name, file in result.files.existing {
+      last tree.list returned listing and listing.files.get(name) == file
+    }
+  }
+
   root = Root.new(path)
   top = root.open() catch io.Error { reason: :missing, .. } {
     return Follower { root, files: Ledger.new(rules, Map()) }
@@ -91,6 +99,16 @@ pub fn Follower.advance(edit self, changes: [Change]) {
     is_new(name, wait) or outlasts(old @files, changes, name, wait)
   }
 
+  // It only counts as swept if it has just swept, or has kept all that the last sweep found.
+  claim if @is_swept and @unreadable.is_empty() {
+    (agrees_with_last_listing(@files) and has_listed_since_last_attempt())
+      or (old @is_swept
+        and (old @unreadable).is_empty()
+        and tree.list never called
+        and clamp.attempt never called
+        and @files.keeps_track_of(old @files))
+  }
+
   top = @root.open() catch e { return @lose_tree(e) }
   if changes.any(change => change.kind is :watch_ended) { @source = :detached }
   @note(top, changes)
@@ -110,6 +128,8 @@ pub fn Follower.advance(edit self, changes: [Change]) {
 
 // Looks at every file in the tree.
 pub fn Follower.sweep(edit self) {
+  claim if @unreadable.is_empty() { agrees_with_last_listing(@files) }
+
   listing = tree.list(@root.open()) catch e { return @lose_tree(e) }
   @files.observe_all(listing.files, Clock.monotonic())
   @unreadable = listing.unreadable
@@ -150,6 +170,8 @@ fn Follower.note(edit self, top: io.Folder, changes: [Change]) {
     wait.writer is :unchecked or outlasts(old @files, changes, name, wait)
   }
 
+  claim if @is_swept { old @is_swept and @files.keeps_track_of(old @files) }
+
   written = changed_files(changes)
   for name, was_written in written {
     invariant every other, wait in @files.waiting {
@@ -157,6 +179,8 @@ fn Follower.note(edit self, top: io.Folder, changes: [Change]) {
         or ((old @files).waiting.get(other) == wait
           and (_rest.has(other) or written.get(other) != true))
     }
+
+    invariant if @is_swept { old @is_swept and @files.keeps_track_of(old @files) }
 
     found = tree.look(top, name) catch _ {
       @forget(name)  // The next sweep finds it or reports it.
@@ -207,6 +231,10 @@ fn Follower.clamp_due(edit self, top: io.Folder) {
     is_new(name, wait) or (old @files).waiting.get(name) == wait
   }
 
+  claim if @is_swept {
+    old @is_swept and identical(@files, old @files) and clamp.attempt never called
+  }
+
   if @due.is_empty() { @due = @files.due(Clock.monotonic()) }
   for name in @due.split_off(max(@due.size - batch_size, 0)) {
     invariant every other, its_wait in @files.waiting {
@@ -237,4 +265,15 @@ spec fn reports_write(changes: [Change], name: Str) -> Bool {
 spec fn is_new(name: Str, wait: Wait) -> Bool {
   wait.writer is :unchecked
     or any clamp.attempt(_, tried, _, _) returned :waiting(next) { tried == name and next == wait }
+}
+
+pub spec fn has_listed_since_last_attempt() -> Bool {
+  after clamp.attempt returned _ { tree.list returned _ }
+}
+
+// The last listing was complete, and the ledger accounts for all of it.
+pub spec fn agrees_with_last_listing(files: Ledger) -> Bool {
+  last tree.list returned listing
+    and listing.unreadable.is_empty()
+    and every name, file in listing.files { files.accounts_for(name, file) }
 }

@@ -27,7 +27,15 @@ pub type Ledger {
   // The modification time that each clamp left. With it, a clamped file still counts as clamped
   // after a rename, or under a second name.
   clamps: Map<FileId, FileTime> = Map(),
+  // The files that were there before the run.
+  pub readonly existing: ProofOnly<Map<Text, Snapshot>>,
 }
+  // A file is only skipped as unchanged, or as special, if it is.
+  claim every name, done in @done {
+    (done.verdict is not :unchanged or @existing.get(name) == done.file)
+      and (done.verdict is not :special or done.file.kind is not (:file | :link))
+  }
+  claim every method { @has_same_start(old self) }
   // No file is counted twice.
   claim every name, _ in @waiting { not @done.has(name) }
   // Only the outcome of an attempt can give a file a wait that allows a clamp.
@@ -42,7 +50,7 @@ pub fn Ledger.new(rules: Rules, existing: Map<Text, Snapshot>) -> Ledger {
   var done = Map<Text, Done>()
   for name, file in existing { done[name] = Done { file, verdict: :unchanged } }
 
-  Ledger { rules, done }
+  Ledger { rules, done, existing: proof_only(existing) }
 }
 
 pub fn Ledger.is_settled(self) -> Bool { @waiting.is_empty() }
@@ -84,6 +92,8 @@ pub fn Ledger.observe_all(edit self, files: Map<Text, Snapshot>, now: MonotonicT
 }
 
 pub fn Ledger.record(edit self, name: Str, outcome: Outcome) {
+  proved require outcome.is_justified()
+
   _ = @waiting.swap_remove(name)
   _ = @done.swap_remove(name)
   match outcome {
@@ -98,12 +108,31 @@ pub fn Ledger.record(edit self, name: Str, outcome: Outcome) {
 }
 
 // The file is waiting, or else it hasn't changed since its verdict, and is early if that says so.
-spec fn Ledger.accounts_for(self, name: Str, file: Snapshot) -> Bool {
+pub spec fn Ledger.accounts_for(self, name: Str, file: Snapshot) -> Bool {
   if @done.get(name) is some(done) {
     file.id == done.file.id
+      and file.kind == done.file.kind
       and file.changed == done.file.changed
       and (done.verdict is not (:clamped | :already_early) or not file.times.are_late(@rules.epoch))
   } else {
     @waiting.has(name)
+  }
+}
+
+// The file was there before the run, with the same inode and ctime.
+pub spec fn Ledger.had(self, name: Str, file: Snapshot) -> Bool {
+  @existing.get(name) is some(first) and first.id == file.id and first.changed == file.changed
+}
+
+pub spec fn Ledger.has_same_start(self, earlier: Ledger) -> Bool {
+  @rules == earlier.rules and identical(@existing, earlier.existing)
+}
+
+// It accounts for every file that `earlier` did.
+pub spec fn Ledger.keeps_track_of(self, earlier: Ledger) -> Bool {
+  every name: Text {
+    every file: Snapshot {
+      if earlier.accounts_for(name, file) { @accounts_for(name, file) }
+    }
   }
 }

@@ -74,6 +74,21 @@ fn main() -> u8 {
       or (last Children<()>.next returned some(:exited(_, ended)) and ended.status is :exited(0))
   }
 
+  // A success follows a listing of the whole tree, which came after the build's end and the last
+  // attempt. Each file in it was early, or special, or as it was before the build started.
+  claim if result == 0 and cli.report never called {
+    (after clamp.attempt returned _ { tree.list returned _ })
+      and (after Children<()>.next returned some(_) { tree.list returned _ })
+      and any Follower.start returned started {
+        last choose_epoch returned epoch
+          and started.files.rules.epoch == epoch
+          and session.is_last_listing_clean(started.files)
+      }
+  }
+
+  // The code that's worked out at the end is the one that's returned.
+  claim every summary.exit_code(_, _, _) returned code { code == result }
+
   // If the build fails, its status is the tool's.
   claim every Children<()>.next(_) returned event {
     if event is some(:exited(_, ended)) and ended.status is not :exited(0) {
@@ -126,6 +141,9 @@ claim before Root.new(path) {
     and last cli.read<Options> returned options
     and path == options.tree.setting()
 }
+
+// So is the list of the files that count as old.
+claim before Follower.start(_, _) { exec.start never called }
 
 // Files are only clamped and listed below a folder that was found at one of those places.
 claim before clamp.attempt(top, _, _, _) { is_top(top) }

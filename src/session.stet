@@ -5,7 +5,9 @@ import tasks
 import unix { SignalKind }
 import ./build { Build }
 import ./follower { Follower }
+import ./ledger { Ledger }
 import ./summary
+import ./tree
 
 // How long the tool waits in silence, beyond the quiet interval, before it says what for.
 const patience = 5s
@@ -21,9 +23,12 @@ type Session {
   last_signal_at: MonotonicTime = MonotonicTime.distant_past(),
   has_explained_wait: Bool = false,
 }
+  claim every method { @follower.files.has_same_start(old @follower.files) }
 
 // Runs the command, unless it's empty. Prints the summary, and returns the exit code.
 pub fn run(take follower: Follower, command: [Text], max_wait: Duration?) -> u8 {
+  claim if result == 0 { is_last_listing_clean(follower.files) }
+
   var session = Session { follower }
 
   // Signals are caught no sooner than this. A Ctrl-C from before the build began would be lost,
@@ -59,6 +64,10 @@ fn Session.follow(edit self, command: [Text], signals: SignalQueue) -> u8 {
 
 // Goes on until a sweep of the whole tree finds nothing to do, a signal arrives or time is up.
 fn Session.settle(edit self, max_wait: Duration?, signals: SignalQueue) {
+  claim if @follower.files.is_settled() and @follower.unreadable.is_empty() {
+    follower.agrees_with_last_listing(@follower.files) and follower.has_listed_since_last_attempt()
+  }
+
   start = Clock.monotonic()
   loop {
     @follower.sweep()
@@ -108,4 +117,16 @@ fn Session.handle_signal(edit self, signal: SignalKind) {
   if Clock.monotonic() - @last_signal_at < signal_echo { return }
   @last_signal_at = Clock.monotonic()
   if not @build.pass_on(signal) { @is_interrupted = true }
+}
+
+// The last listing was complete, and each file in it was early, or special, or as it was at
+// `start`.
+pub spec fn is_last_listing_clean(start: Ledger) -> Bool {
+  last tree.list returned listing
+    and listing.unreadable.is_empty()
+    and every name, file in listing.files {
+      not file.times.are_late(start.rules.epoch)
+        or file.kind is not (:file | :link)
+        or start.had(name, file)
+    }
 }

@@ -27,6 +27,7 @@ fn snapshot_of(metadata: unix.Metadata) -> Snapshot? {
 // Reading a file may move its access time, but that isn't a change.
 pub fn Snapshot.is_unchanged_since(self, earlier: Snapshot) -> Bool {
   @id == earlier.id
+    and @kind == earlier.kind
     and @size == earlier.size
     and @changed == earlier.changed
     and @times.modified == earlier.times.modified
