@@ -14,6 +14,8 @@ pub data Snapshot { id: FileId, kind: FileKind, size: Int, changed: FileTime, ti
 
 // A folder's times are never clamped, so it has no Snapshot.
 fn snapshot_of(metadata: unix.Metadata) -> Snapshot? {
+  claim if result is some(file) { file.describes(metadata) } else { metadata.kind is :folder }
+
   if metadata.kind is :folder { return none }
   Snapshot {
     id: FileId { device: metadata.device, inode: metadata.inode },
@@ -39,6 +41,12 @@ pub fn is_gone(failure: io.Error) -> Bool { failure.reason is :missing | :not_fo
 
 // Returns none if `name` is gone or is a folder. A link is described itself.
 pub fn look(folder: io.Folder, name: Str) -> Snapshot? {
+  // It's what the system has just said of that name.
+  claim before file_details.metadata_in(parent, path) { identical(parent, folder) and path == name }
+  claim if succeeds and result is some(file) {
+    last file_details.metadata_in returned some(metadata) and file.describes(metadata)
+  }
+
   metadata = file_details.metadata_in(folder, name) catch e {
     if is_gone(e) { return none }
     fail e
@@ -51,6 +59,13 @@ pub fn look(folder: io.Folder, name: Str) -> Snapshot? {
 pub data Listing { files: Map<Text, Snapshot> = Map(), unreadable: List<io.Error> = [] }
 
 pub fn list(top: io.Folder) -> Listing {
+  claim before file_trees.walk_in(start, _) { identical(start, top) }
+
+  // The only trouble that it passes over is a name that's gone.
+  claim if succeeds and result.unreadable.is_empty() {
+    every Listing.add(_, _) failed failure { failure.reason is :missing | :not_folder | :link }
+  }
+
   var listing = Listing {}
   file_trees.walk_in(top, entry => {
     listing.add(entry) catch e {
@@ -70,4 +85,13 @@ fn Listing.add(edit self, entry: file_trees.WalkEntry) {
       and snapshot_of(metadata) is some(file) {
     @files[system.decode_file_name(entry.relative_path)] = file
   }
+}
+
+spec fn Snapshot.describes(self, metadata: unix.Metadata) -> Bool {
+  @id.device == metadata.device
+    and @id.inode == metadata.inode
+    and @kind == metadata.kind
+    and @changed == metadata.changed
+    and @times.modified == metadata.modified
+    and @times.accessed == metadata.accessed
 }
