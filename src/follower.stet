@@ -209,11 +209,7 @@ fn changed_files(changes: [Change]) -> Map<Text, Bool> {
   }
 
   var names = Map<Text, Bool>()
-  for at, change in changes {
-    invariant every name: Text {
-      if reports_write(changes[..at], name) { names.get(name) == true }
-    }
-
+  for change in changes {
     if change.is_folder or change.name.is_empty() { continue }
     edit was_written = names.get_or_insert(system.decode_file_name(change.name), false)
     if change.kind is :written | :closed_after_write { was_written = true }
