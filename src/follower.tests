@@ -1,4 +1,5 @@
 import file_details
+import sim
 import system { Disks, FakeLog }
 import unix { FakeWatch }
 import ./clamp { Verdict }
@@ -75,6 +76,22 @@ test "a writer that comes and goes without a trace starts the interval again" {
   expect FileControl.set_times_in never called
   follower.run_for(1s)
   expect is_clamped("out/a")
+}
+
+test "a file that changes between falling due and its turn waits again" {
+  // Between batches the watch gets 1 ms, and the fake one would take 2 ms to answer.
+  sim.set_max_delay(0ms)
+  var follower = start()
+  for index in 0..batch_size + 2 { write("f{index}") }
+  while FileControl.set_times_in never called { follower.advance(follower.wait()) }
+
+  [reopened, removed] = copy follower.due else panic("two files are left for the next batch")
+  _ = top().open_to_write(reopened, durable: false)
+  top().remove(removed, durable: false)
+  follower.run_for(1.9s)
+  expect not is_clamped("out/{reopened}") and not follower.files.has(removed)
+  follower.run_for(1s)
+  expect is_clamped("out/{reopened}") and follower.files.is_settled()
 }
 
 test "a file that's renamed is clamped under its new name" {

@@ -243,6 +243,7 @@ type Step =
   | write(Name)
   | open(Name)
   | close(Name)
+  | peek(Name)  // It opens the file for writing, and closes it without a write.
   | stamp(Name, modified: Stamp, accessed: Stamp)
   | rename(Name, Name)
   | remove(Name)
@@ -287,6 +288,12 @@ fn Model.apply(edit self, step: Step) {
       output.writer = none
       output.changed_at = Clock.monotonic()
     }
+    // Only the watch shows this, and a little late. So no program could tell that it had happened
+    // just as the file fell due (see README.md), and it's left out then.
+    :peek(file) => if @outputs.get(file.name) is some(output) and not output.is_falling_due() {
+      _ = top().open_to_write(file.name, durable: false)
+      @note_change(file.name)
+    }
     :stamp(file, modified, accessed) => if @outputs.has(file.name) {
       set_times(file.name, at(modified.seconds, accessed.seconds))
       @note_change(file.name)
@@ -306,6 +313,8 @@ fn Model.apply(edit self, step: Step) {
     }
   }
 }
+
+fn Output.is_falling_due(self) -> Bool { 1s <= Clock.monotonic() - @changed_at <= 1.2s }
 
 fn lowered(times: Times) -> Times {
   limit = FileTime.from_seconds(epoch)
@@ -346,4 +355,74 @@ test "matches a simple model" (steps: List<Step>) { check_against_model(steps) }
 
 test "a writer closes its file just as the quiet interval ends" {
   check_against_model([:open(:b), :pause(:brief), :pause(:almost), :close(:b)])
+}
+
+// A second model, of folders. The tree is `work/out`, and `outside` has the same names, so that a
+// link which is followed always leads to a late file.
+table Level | path: Str {
+  above     | "work"
+  top       | "work/out"
+  below     | "work/out/lib"
+}
+
+type FolderStep = fill | remove(Level) | link(Level) | move_away_and_back(Level) | pause(Pause)
+
+// The build runs for 10 s, so these have to be over in 9.
+type FolderSteps = List<FolderStep> where it.size <= 5
+
+const outputs: List<Text> = ["work/out/a", "work/out/lib/b"]
+
+// `depth` is how many of the levels are real folders.
+fn apply_to_folders(step: FolderStep, edit depth: Int) {
+  here = io.Folder.open_to_edit(".")
+  match step {
+    :fill => {
+      if depth < 3 { here.remove(Level.all[depth].path) }
+      here.make_folders(Level.below.path)
+      for name in outputs { here.open_to_write(name).add("more") }
+      depth = 3
+    }
+    :remove(level) | :link(level) => if Int(level) <= depth {
+      here.remove_tree(level.path)
+      if step is :link(_) {
+        file_details.make_symlink(
+          system.any_path("/here/outside/{level.path}"),
+          system.any_path(level.path),
+        )
+      }
+
+      depth = Int(level)
+    }
+    :move_away_and_back(level) => if Int(level) < depth {
+      here.rename(level.path, "aside")
+      pause(100ms)
+      here.rename("aside", level.path)
+    }
+    :pause(length) => pause(100ms * length.tenths)
+  }
+}
+
+test "whatever becomes of the folders, the tree's files are clamped and no others" (
+  steps: FolderSteps,
+  is_broken: Bool,
+  can_watch: Bool,
+) {
+  for name in outputs { Fs.files["outside/{name}"] = [] }
+  if not can_watch { Fs.max_watches = 0 }
+  here = io.Folder.open_to_edit(".")
+  untouched = outputs.map(name => tree.look(here, "outside/{name}"))
+
+  var depth = 0
+  (_, code) = tasks.all(
+    () => {
+      pause(1s)
+      for step in steps { apply_to_folders(step, edit depth) }
+    },
+    () => run(if is_broken { "work/out make broken" } else { "work/out make" }),
+  )
+
+  expect outputs.map(name => tree.look(here, "outside/{name}")) == untouched
+  expect code == if is_broken { 3 } else if depth >= 2 { 0 } else { 125 }
+  if depth >= 2 { expect is_clamped("work/out/a") }
+  if depth == 3 { expect is_clamped("work/out/lib/b") }
 }
