@@ -54,6 +54,8 @@ pub type Follower {
 // The tree needn't exist yet. Nothing fails after this, so that no trouble here can cut a build
 // short. What can't be clamped ends up in `files` or `unreadable`.
 pub fn Follower.start(path: Setting, rules: Rules) -> Follower {
+  claim if succeeds { result.files.rules == rules }
+
   // The files that count as old are those of a listing.
   claim if succeeds {
     every name, file in result.files.existing {

@@ -44,7 +44,7 @@ type MaxWait = Duration where it >= 0s, "can't be negative"
 fn choose_epoch(option: Epoch?) -> Epoch {
   claim if option is some(epoch) { succeeds and result == epoch }
   claim if option is none and succeeds {
-    last settings.int returned some(seconds) and result == seconds
+    last settings.int("SOURCE_DATE_EPOCH") returned some(seconds) and result == seconds
   }
 
   if option is some(epoch) { return epoch }
@@ -66,10 +66,12 @@ fn own_outputs() -> List<FileId> {
 }
 
 fn main() -> u8 {
-  // If there's a command, a success means that it was seen to exit with 0. `cli.report` is for a
-  // command line that's refused.
+  // The next claims leave out a command line that's refused. Nothing is started then.
+  claim cli.report never called or (Follower.start never called and exec.start never called)
+
+  // If there's a command, a success means that it was seen to exit with 0.
   claim if result == 0 {
-    (cli.report called and exec.start never called)
+    cli.report called
       or (last cli.read<Options> returned options and options.command.is_empty())
       or (last Children<()>.next returned some(:exited(_, ended)) and ended.status is :exited(0))
   }
