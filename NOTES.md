@@ -5,6 +5,8 @@
   that gets in between the check and the clamp (see README.md). It took a writer that raced against
   `--quiet 1ms` about 600 opens to do so once. Closing the gap takes a lease that's held across the
   clamp, which Stet's library doesn't offer, and which would make the build's own opens wait or fail.
+- **Is it a change to open a file for writing, and close it with the same ctime?** It's taken to be
+  one, but only the watch shows it. So rule 4 doesn't hold for one that the watch loses or reports late.
 - **Should a file from before the run be clamped?** SPEC.md says "each new or changed file", so one
   that nothing changes is left alone, and counted as skipped. So after a run that failed, an
   incremental build can leave late files behind.
@@ -38,6 +40,7 @@
 - The build may create, remove or replace the tree. The tool never creates it.
 - Any name in the tree's path may be a link at the start, if it leads to a folder that exists. A link
   that later leads the path anywhere else isn't followed, and counts as failed.
+- The folder that the tree's path starts from, which is the working folder or `/`, has to be readable.
 - If the tree can't be watched, the tool says so and scans it every second.
 - The summary counts the names that are in the tree at the end, each once.
 - SIGINT, SIGTERM and SIGHUP are passed to a running build, and the files still get to settle after it.

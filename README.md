@@ -31,26 +31,45 @@ A clamped file looks older than its sources, so a later `make`, even within the 
 build it again.
 
 ## What's proved
-Each attempt on a file keeps these rules, and the tool has no other way to change the disk:
-- It only sets times. Each time that the last look found after the epoch becomes the epoch, the
-  other keeps its value, and a file with neither after the epoch isn't touched.
+The proofs take the answers of the system and of Stet's library as true.
+
+**The times.** A clamp is the tool's only way to change the disk, and it only sets times. Each time
+that the last look found after the epoch becomes the epoch, the other keeps its value, and a file with
+neither after the epoch isn't touched. The epoch and the quiet interval are those that you gave.
+
+**When a file is clamped.**
 - The system has just answered that the file has no writer, unless it's a symbolic link.
-- The quiet interval has passed since an earlier attempt found no writer, and the file has the same
-  inode and ctime as then.
+- It gave the same answer at least the quiet interval earlier, and the file has the same inode and
+  ctime as then.
+- A write or a writer's close that the tool has read from the watch starts that interval again.
 
-Also:
-- After a listing of the tree, each file in it is waiting or has the same inode and ctime as at its
-  verdict. If that verdict is "clamped" or "already early", the listing found neither time late.
-- The exit code that's worked out at the end is the build's, unless that's 0. Then it's 0 just if no
-  file is waiting, has failed or couldn't be listed.
+**Links.** Files are only listed and clamped below a folder that was found, without following a link,
+at a place that was fixed before the build started. From there they're reached by calls that follow
+no link. That the place is the one which TREE named is only tested.
 
-**The checks and the clamp are separate system calls,** normally microseconds apart. A program that
-opens the file in that gap has it clamped under it, and the file is clamped again after it's closed.
-One that gives the file an earlier time in that gap has that time raised to the epoch.
+**Success.** Apart from `--help`, an exit code of 0 means all of this:
+- The build, if there's a command, was seen to exit with 0.
+- The tool listed the tree after that, and after its last clamp, and no failure was reported but that
+  a name was gone.
+- Each file in that listing had neither time after the epoch, or was a pipe, a socket or a device, or
+  had the same name, inode and ctime as before the build.
+
+**Failure.** If the build exits with another code, so does the tool. If a signal kills it, the code
+is 128 plus the signal, and if it can't be started, the code isn't 0.
+
+## Where the proofs stop
+- **The checks and the clamp are separate system calls,** normally microseconds apart. A program that
+  opens the file in that gap has it clamped under it, and the file is clamped again after it's closed.
+  One that gives the file an earlier time in that gap has that time raised to the epoch.
+- **Only the watch shows a writer that comes and goes without moving the ctime.** So that doesn't
+  delay a clamp if the watch loses it, if the tree is being scanned, or if it's after the tool last
+  read the watch. That's read before each batch of up to 1,000 files.
+- **A listing takes time.** The tool reads the watch once more after its last one, which is only
+  tested. A program that goes on writing after that can still leave a file late.
 
 ## What's only tested
-That looks and listings are right, that each attempt is told truly what the one before it found and
-when, that files do get clamped, that a run ends with a listing, and that links aren't followed. So
-are the summary, the signals and running the build. The tests in src/ use a fake disk, compare the
-whole tool with a model, and fail file calls one at a time. The scripts in test/ use real processes,
-a mapped file and a build of 50,000 files.
+That files do get clamped, that a run ends, that a listing has every file and describes it rightly,
+and that the command which runs is the one you gave. So are the summary and the signals. The tests in
+src/ use a fake disk, compare the whole tool with a model of files and one of folders and links, and
+fail file calls one at a time. The scripts in test/ use real processes, a mapped file, a build of
+50,000 files, and one that keeps swapping folders for links.
