@@ -102,3 +102,10 @@ ln -s "$odd" chosen
 build_in 0 chosen/out 'mkdir chosen/out; touch chosen/out/a'
 (cd work; build_in 0 out 'mv ../work ../moved; mkdir out; touch out/a')
 expect_clamped "$odd/out/a" moved/out/a
+
+# A working folder that the build removes is gone for good, even if another takes its name.
+mkdir clean
+code=0
+(cd clean; timeout 120 "$PROGRAM" . -- sh -c 'cd ..; rm -r clean; mkdir clean; touch clean/a') \
+  2> err || code=$?
+[ $code = 125 ] && grep -q 'failed: .*no such file' err || fail "a removed working folder: exit $code"
