@@ -1,0 +1,47 @@
+#!/usr/bin/env python3
+"""Runs the built program from each folder around the tree, while a build removes each of them."""
+import itertools
+import os
+import subprocess
+import tempfile
+from concurrent.futures import ThreadPoolExecutor
+
+EPOCH = 1_000_000_000
+LEVELS = ["work", "work/out", "work/out/lib"]
+TREE = "work/out"
+FILE = "work/out/lib/a"
+
+
+def leads_to(path, start, folder):
+    try:
+        return os.path.samestat(os.stat(path, dir_fd=start), os.stat(folder))
+    except FileNotFoundError:
+        return False
+
+
+def check(working_folder, is_absolute, removed, is_made_again):
+    top = os.path.abspath(tempfile.mkdtemp(dir="."))
+    os.makedirs(f"{top}/{LEVELS[-1]}")
+    start = os.open(f"{top}/{working_folder}", os.O_RDONLY)
+    path = f"{top}/{TREE}" if is_absolute else os.path.relpath(TREE, working_folder)
+
+    build = f'cd "$0"; rm -r {removed}'
+    if is_made_again:
+        build += f"; mkdir -p {LEVELS[-1]}; touch {FILE}"
+    options = ["--epoch", str(EPOCH), "--quiet", "10ms"]
+    command = [os.environ["PROGRAM"], *options, path, "--", "sh", "-ec", build, top]
+    run = subprocess.run(
+        command, cwd=f"{top}/{working_folder}", capture_output=True, text=True, timeout=120
+    )
+
+    # It's a success just if the path still leads to the tree, and then the new file is clamped.
+    case = f"{path} from {working_folder}, with `{build}`: {run.stderr}"
+    assert run.returncode == (0 if leads_to(path, start, f"{top}/{TREE}") else 125), case
+    if run.returncode == 0 and is_made_again:
+        assert os.stat(f"{top}/{FILE}").st_mtime == EPOCH, case
+    os.close(start)
+
+
+cases = itertools.product([".", *LEVELS], [False, True], LEVELS, [False, True])
+with ThreadPoolExecutor(4) as pool:
+    list(pool.map(lambda case: check(*case), cases))
