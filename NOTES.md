@@ -38,6 +38,8 @@
 - A new or changed file in the tree that the tool's own output goes to counts as failed.
 - A folder that can't be read at the end counts as failed, and so does a tree that's missing then.
 - The build may create, remove or replace the tree. The tool never creates it.
+- A relative path without `..` starts from the working folder itself, wherever that's moved. If the
+  build removes that folder, the tree is missing even if another takes its name.
 - Any name in the tree's path may be a link at the start, if it leads to a folder that exists. A link
   that later leads the path anywhere else isn't followed, and counts as failed.
 - The folder that the tree's path starts from, which is the working folder or `/`, has to be readable.

@@ -4,6 +4,7 @@
 //
 // A build may also turn any name in that path into a link. So what the path leads to only counts as
 // the tree if it can be reached without a link too, at a place that was worked out at the start.
+import file_details
 import io
 import system { Setting }
 import ./tree
@@ -53,6 +54,7 @@ pub fn Root.open(self) -> io.Folder {
   }
 
   folder = io.Folder.open_to_edit(@path)
+  if is_removed(folder, @path) { fail io.error(@path, :missing) }
 
   // The test is about the open folder, so a swap after the open can't fool it.
   for place in @places {
@@ -60,6 +62,14 @@ pub fn Root.open(self) -> io.Folder {
   }
 
   fail io.error(@path, :link)
+}
+
+// A working folder that has been removed can still be opened, and looks empty. Some disks count no
+// links for any folder, so the path has to have no real name either.
+fn is_removed(folder: io.Folder, path: Path) -> Bool {
+  if file_details.metadata_in(folder, "")?.links != 0 { return false }
+  _ = io.real_path(path) catch io.Error { reason: :missing, .. } { return true }
+  false
 }
 
 fn is_link(path: Path) -> Bool { io.stat_no_follow(path)?.kind is some(:link) }

@@ -34,9 +34,11 @@ def check(working_folder, is_absolute, removed, is_made_again):
         command, cwd=f"{top}/{working_folder}", capture_output=True, text=True, timeout=120
     )
 
-    # It's a success just if the path still leads to the tree, and then the new file is clamped.
+    # It's a success just if the path still leads to the tree, and then the new file is clamped. A
+    # path that begins with .. is fixed at the start, so it doesn't need the working folder.
+    way = f"{top}/{TREE}" if path.startswith("..") else path
     case = f"{path} from {working_folder}, with `{build}`: {run.stderr}"
-    assert run.returncode == (0 if leads_to(path, start, f"{top}/{TREE}") else 125), case
+    assert run.returncode == (0 if leads_to(way, start, f"{top}/{TREE}") else 125), case
     if run.returncode == 0 and is_made_again:
         assert os.stat(f"{top}/{FILE}").st_mtime == EPOCH, case
     os.close(start)
