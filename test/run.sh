@@ -71,6 +71,12 @@ code=0
 timeout 120 "$PROGRAM" --quiet 50ms out echo text > out/log 2> err || code=$?
 [ $code = 125 ] && grep -q "failed: log: this tool's own output" err || fail "its own log: exit $code"
 
+# The summary changes the file that it goes to, even if the build has printed nothing.
+code=0
+timeout 120 "$PROGRAM" --quiet 50ms out true 2> out/log || code=$?
+cp out/log err
+[ $code = 125 ] && grep -q "failed: log: this tool's own output" err || fail "its summary: exit $code"
+
 # A clean build makes the tree again. Its file is clamped while it still runs.
 build 0 'rm -r out; mkdir out; echo > out/a
   until [ "$(stat -c %Y out/a)" = 1000000000 ]; do sleep 0.1; done'
