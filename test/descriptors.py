@@ -1,0 +1,38 @@
+#!/usr/bin/env python3
+"""Runs the built program with a file in the tree open on each of its descriptors."""
+import itertools
+import os
+import subprocess
+import tempfile
+from concurrent.futures import ThreadPoolExecutor
+
+EPOCH = 1_000_000_000
+OLD = EPOCH + 5
+DESCRIPTORS = [1, 2]
+
+
+def check(descriptor, redirection, does_build_write):
+    top = tempfile.mkdtemp(dir=".")
+    os.mkdir(f"{top}/out")
+    path = f"{top}/out/held"
+    open(path, "w").close()
+    os.utime(path, (OLD, OLD))
+
+    build = "echo text >> out/held" if does_build_write else "true"
+    line = f"""exec "$PROGRAM" --epoch {EPOCH} --quiet 10ms out -- sh -c '{build}'"""
+    line += f" {descriptor}{redirection} out/held"
+    run = subprocess.run(["sh", "-c", line], cwd=top, capture_output=True, text=True, timeout=60)
+
+    # The file can't be clamped while it's open, so the run fails just if anyone wrote to it.
+    after = os.stat(path)
+    if after.st_size == 0:
+        expected = (0, OLD)
+    else:
+        assert after.st_mtime > OLD, f"{line} clamped a file that was open"
+        expected = (125, after.st_mtime)
+    assert (run.returncode, after.st_mtime) == expected, f"{line} exited with {run.returncode}"
+
+
+cases = itertools.product(DESCRIPTORS, [">>", "<>"], [False, True])
+with ThreadPoolExecutor(4) as pool:
+    list(pool.map(lambda case: check(*case), cases))
