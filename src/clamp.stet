@@ -11,6 +11,8 @@ pub data Rules {
   quiet: Duration,
   // The files that this process holds open for writing. A wait for one of them would never end.
   own_outputs: List<FileId> = [],
+  // The one that the summary will go to.
+  own_log: FileId? = none,
 }
 
 // Why a settled file that needs a clamp didn't get one.

@@ -48,7 +48,10 @@ pub type Ledger {
 // `existing` has the files that were there before the run.
 pub fn Ledger.new(rules: Rules, existing: Map<Text, Snapshot>) -> Ledger {
   var done = Map<Text, Done>()
-  for name, file in existing { done[name] = Done { file, verdict: :unchanged } }
+  for name, file in existing {
+    // The summary will change the log after the last look at it, so that always counts as new.
+    if file.id != rules.own_log { done[name] = Done { file, verdict: :unchanged } }
+  }
 
   Ledger { rules, done, existing: proof_only(existing) }
 }

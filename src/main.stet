@@ -55,14 +55,10 @@ fn choose_epoch(option: Epoch?) -> Epoch {
   seconds else fail cli.invalid("timeclamp", "--epoch or SOURCE_DATE_EPOCH is needed")
 }
 
-// The files that standard output and standard error lead to. Without /proc, they can't be known.
-fn own_outputs() -> List<FileId> {
-  output = io.stat("/dev/stdout") catch _ { none }
-  errors = io.stat("/dev/stderr") catch _ { none }
-  [output, errors].filter_map(stat => stat.map(file => FileId {
-    device: file.device,
-    inode: file.inode,
-  }))
+// The file that a stream such as /dev/stdout leads to. Without /proc, it can't be known.
+fn file_behind(stream: Path) -> FileId? {
+  file = try (io.stat(stream) catch _ { none })
+  FileId { device: file.device, inode: file.inode }
 }
 
 fn main() -> u8 {
@@ -100,7 +96,9 @@ fn main() -> u8 {
 
   options = cli.read<Options>("timeclamp") catch e { return cli.report(e) }
   epoch = choose_epoch(options.epoch) catch e { return cli.report(e) }
-  rules = Rules { epoch, quiet: options.quiet, own_outputs: own_outputs() }
+  own_log = file_behind("/dev/stderr")
+  own_outputs = [file_behind("/dev/stdout"), own_log].filter_map(file => file)
+  rules = Rules { epoch, quiet: options.quiet, own_outputs, own_log }
 
   // The follower starts before the build, or it would take the build's first files for old ones.
   follower = Follower.start(options.tree.setting(), rules) catch e {
