@@ -77,6 +77,11 @@ timeout 120 "$PROGRAM" --quiet 50ms out true 2> out/log || code=$?
 cp out/log err
 [ $code = 125 ] && grep -q "failed: log: this tool's own output" err || fail "its summary: exit $code"
 
+# Nor may it wait for a log that it was given by another descriptor.
+code=0
+timeout -k 1 60 "$PROGRAM" --quiet 50ms out -- sh -c 'echo text >&3' 3> out/log 2> err || code=$?
+[ $code = 125 ] && grep -q "failed: log: this tool's own output" err || fail "descriptor 3: exit $code"
+
 # A clean build makes the tree again. Its file is clamped while it still runs.
 build 0 'rm -r out; mkdir out; echo > out/a
   until [ "$(stat -c %Y out/a)" = 1000000000 ]; do sleep 0.1; done'
