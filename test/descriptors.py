@@ -8,7 +8,7 @@ from concurrent.futures import ThreadPoolExecutor
 
 EPOCH = 1_000_000_000
 OLD = EPOCH + 5
-DESCRIPTORS = [1, 2]
+DESCRIPTORS = [0, 1, 2, 3, 9]
 
 
 def check(descriptor, redirection, does_build_write):
@@ -23,16 +23,18 @@ def check(descriptor, redirection, does_build_write):
     line += f" {descriptor}{redirection} out/held"
     run = subprocess.run(["sh", "-c", line], cwd=top, capture_output=True, text=True, timeout=60)
 
-    # The file can't be clamped while it's open, so the run fails just if anyone wrote to it.
+    # A file that anyone wrote to is clamped, unless the tool has it open for writing. Then it fails.
     after = os.stat(path)
     if after.st_size == 0:
         expected = (0, OLD)
+    elif redirection == "<":
+        expected = (0, EPOCH)
     else:
         assert after.st_mtime > OLD, f"{line} clamped a file that was open"
         expected = (125, after.st_mtime)
     assert (run.returncode, after.st_mtime) == expected, f"{line} exited with {run.returncode}"
 
 
-cases = itertools.product(DESCRIPTORS, [">>", "<>"], [False, True])
+cases = itertools.product(DESCRIPTORS, [">>", "<>", "<"], [False, True])
 with ThreadPoolExecutor(4) as pool:
     list(pool.map(lambda case: check(*case), cases))
