@@ -11,12 +11,13 @@ import io
 import settings
 import ./build
 import ./clamp { Rules }
+import ./descriptors
 import ./follower { Follower }
 import ./root { Root }
 import ./session
 import ./summary
 import ./times { Epoch }
-import ./tree { FileId }
+import ./tree
 import ./waits { Wait }
 
 // Lowers the times of each file that's written in TREE to the release epoch, once it's quiet and
@@ -55,12 +56,6 @@ fn choose_epoch(option: Epoch?) -> Epoch {
   seconds else fail cli.invalid("timeclamp", "--epoch or SOURCE_DATE_EPOCH is needed")
 }
 
-// The file that a stream such as /dev/stdout leads to. Without /proc, it can't be known.
-fn file_behind(stream: Path) -> FileId? {
-  file = try (io.stat(stream) catch _ { none })
-  FileId { device: file.device, inode: file.inode }
-}
-
 fn main() -> u8 {
   // The next claims leave out a command line that's refused. Nothing is started then.
   claim cli.report never called or (Follower.start never called and exec.start never called)
@@ -96,9 +91,12 @@ fn main() -> u8 {
 
   options = cli.read<Options>("timeclamp") catch e { return cli.report(e) }
   epoch = choose_epoch(options.epoch) catch e { return cli.report(e) }
-  own_log = file_behind("/dev/stderr")
-  own_outputs = [file_behind("/dev/stdout"), own_log].filter_map(file => file)
-  rules = Rules { epoch, quiet: options.quiet, own_outputs, own_log }
+  rules = Rules {
+    epoch,
+    quiet: options.quiet,
+    own_outputs: descriptors.outputs(),
+    own_log: descriptors.log(),
+  }
 
   // The follower starts before the build, or it would take the build's first files for old ones.
   follower = Follower.start(options.tree.setting(), rules) catch e {
@@ -118,6 +116,8 @@ claim never uses files except [
   io.stat,
   io.stat_no_follow,
   io.real_path,
+  io.list_names,
+  file_details.metadata,
   io.Folder.open_to_read,
   io.Folder.open_to_edit,
   file_watch.watch_tree,
