@@ -1,5 +1,6 @@
 // These tests run the real main with a fake disk and simulated time, while a task plays the build.
 import exec { FakeExec, FakeStreams, Script, Scripts }
+import sim
 import sockets { FakeSignals }
 import system { Disks, FakeEnv, FakeLog, FileTime }
 import tasks
@@ -78,6 +79,17 @@ test "a signal that's sent twice at once doesn't end the wait" {
   for time in [1.5s, 1.501s] { Signals.after(time, :term) }
   (command_line, expected) = each(("out", u8(0)), ("out make", u8(128 + 15)))
   expect run_beside(command_line, () => write("a")) == expected and is_clamped("out/a")
+}
+
+test "a signal's echo doesn't end the wait, though it's only read after a long listing" {
+  for time in [1.5s, 1.52s] { Signals.after(time, :term) }
+  code = run_beside("out", () => {
+    write("a")
+    pause(0.51s)
+    sim.block_core(0.5s)  // A listing of a large tree holds the core like this.
+  })
+
+  expect code == 0 and is_clamped("out/a")
 }
 
 test "a change that the watch missed is clamped before the tool reports success" {
