@@ -92,6 +92,29 @@ test "a signal's echo doesn't end the wait, though it's only read after a long l
   expect code == 0 and is_clamped("out/a")
 }
 
+type EchoMs = Int where 1 <= it < 100
+type BusyMs = Int where 1 <= it <= 400
+
+test "whenever the tool is busy, it takes a later request to end the wait" (
+  echo_after: EchoMs,
+  busy_after: BusyMs,
+  busy_for: BusyMs,
+  has_build: Bool,
+) {
+  for time in [2s, 2s + 1ms * echo_after, 5s] { Signals.after(time, :term) }
+  code = run_beside(if has_build { "out make" } else { "out" }, () => {
+    _writer = start_writing("log")
+    pause(1s + 1ms * busy_after)
+    sim.block_core(1ms * busy_for)
+    pause(2s)
+    expect Log.lines.is_empty()
+    pause(1.2s)
+    expect has_logged("1 still busy")
+  })
+
+  expect code == if has_build { 128 + 15 } else { 125 }
+}
+
 test "a change that the watch missed is clamped before the tool reports success" {
   Signals.after(10s, :int)
   expect run_beside("out", () => { Fs.files["out/unreported"] = [] }) == 0
