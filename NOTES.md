@@ -48,7 +48,8 @@
 - The summary counts the names that are in the tree at the end, each once.
 - SIGINT, SIGTERM and SIGHUP are passed to a running build, and the files still get to settle after it.
   SIGINT isn't passed on at a terminal, which sends it to the build itself.
-- Signals within 100 ms of each other count as one.
+- Signals within 100 ms of each other count as one. So may two that are further apart, if the tool is
+  busy in between.
 - If the last wait lasts 5 s more than the quiet interval, the tool names one file that it's waiting for.
 - The build gets the tool's streams, descriptors and variables, except those that begin with `STET_`.
   `--epoch` doesn't set `SOURCE_DATE_EPOCH` for it.

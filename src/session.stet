@@ -20,7 +20,8 @@ type Session {
   build: Build = Build.absent(),
   // A signal has arrived during the present stage, and there was no build to pass it to.
   is_interrupted: Bool = false,
-  last_signal_at: MonotonicTime = MonotonicTime.distant_past(),
+  // While this is set, any signal is an echo of the last one.
+  echoes_end: MonotonicTime? = none,
   has_explained_wait: Bool = false,
 }
   claim every method { @follower.files.has_same_start(old @follower.files) }
@@ -35,6 +36,10 @@ pub fn run(take follower: Follower, command: [Text], max_wait: Duration?) -> u8 
   // since it isn't passed on at a terminal.
   build_code = sockets.receive_signals([:int, :term, :hup], signals => {
     code = session.follow(command, signals)
+
+    // The echoes end before the first sweep, so that a signal during a long one counts.
+    while session.echoes_end is not none { session.step(signals) }
+
     session.is_interrupted = false
     session.settle(max_wait, signals)
     code
@@ -111,12 +116,22 @@ fn Session.step(edit self, signals: SignalQueue) {
   )
   if received is some(signal) { @handle_signal(signal) }
   @follower.advance(changes)
+  @end_echoes(signals)
 }
 
 fn Session.handle_signal(edit self, signal: SignalKind) {
-  if Clock.monotonic() - @last_signal_at < signal_echo { return }
-  @last_signal_at = Clock.monotonic()
+  if @echoes_end is not none { return }
+  @echoes_end = Clock.monotonic() + signal_echo
   if not @build.pass_on(signal) { @is_interrupted = true }
+}
+
+// A signal doesn't say when it came, so any that's still unread may be an echo that came in time.
+fn Session.end_echoes(edit self, signals: SignalQueue) {
+  if @echoes_end is some(end) and Clock.monotonic() >= end {
+    while signals.next(wait: 0s) is not none {}
+
+    @echoes_end = none
+  }
 }
 
 // The last listing was complete, and each file in it was early, or special, or as it was at
