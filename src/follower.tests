@@ -192,3 +192,12 @@ test "if the system can never tell, a late file fails and an early one is skippe
   expect follower.verdict("late") == :failed(:writers_unknown) and not is_clamped("out/late")
   expect follower.verdict("early") == :already_early
 }
+
+test "an old file is left alone after the tree couldn't be opened for a moment" {
+  var follower = start()
+  Fs.denied = ["out"]
+  follower.run_for(0.1s)
+  Fs.denied = []
+  follower.run_for(3s)
+  expect not is_clamped("out/old") and follower.verdict("old") == :unchanged
+}
