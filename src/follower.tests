@@ -201,3 +201,57 @@ test "an old file is left alone after the tree couldn't be opened for a moment" 
   follower.run_for(3s)
   expect not is_clamped("out/old") and follower.verdict("old") == :unchanged
 }
+
+// Ways for the tool to lose sight of the files for a while.
+table Spot | path: Str {
+  top      | "out"
+  folder   | "out/lib"
+  file     | "out/lib/kept"
+}
+
+type Mishap = deny(Spot) | lock(Spot) | move_away(Spot) | fail_one_look
+type Mishaps = List<(Mishap, Bool)> where it.size <= 4
+
+fn Follower.go_through(edit self, mishap: Mishap, sweeps: Bool) {
+  here = io.Folder.open_to_edit(".")
+  match mishap {
+    :deny(spot) => Fs.denied = [spot.path]
+    // To lock or move the file itself would change it.
+    :lock(:file) | :move_away(:file) => return
+    :lock(spot) => file_details.set_metadata(here, spot.path, mode: 0)
+    :move_away(spot) => here.rename(spot.path, "aside")
+    :fail_one_look => FileInfo.stat_of.answer_next(:failed(:too_many))
+  }
+
+  if sweeps { @sweep() }
+  @run_for(0.2s)
+
+  match mishap {
+    :deny(_) => Fs.denied = []
+    :lock(spot) => file_details.set_metadata(here, spot.path, mode: 0o755)
+    :move_away(spot) => here.rename("aside", spot.path)
+    :fail_one_look => {}
+  }
+
+  @run_for(0.2s)
+}
+
+test "whatever hides the files for a while, just those that changed are clamped" (
+  mishaps: Mishaps,
+  can_watch: Bool,
+) {
+  for name in ["kept", "written", "reopened"] { Fs.files["out/lib/{name}"] = [] }
+  if not can_watch { Fs.max_watches = 0 }
+  var follower = start()
+  write("lib/written")
+  _ = top().open_to_write("lib/reopened", durable: false)
+  follower.run_for(0.1s)
+
+  for (mishap, sweeps) in mishaps { follower.go_through(mishap, sweeps) }
+
+  follower.sweep()
+  follower.run_for(3s)
+  expect not is_clamped("out/old") and follower.verdict("old") == :unchanged
+  expect not is_clamped("out/lib/kept") and follower.verdict("lib/kept") == :unchanged
+  expect is_clamped("out/lib/written") and is_clamped("out/lib/reopened") == can_watch
+}
