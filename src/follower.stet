@@ -174,6 +174,7 @@ fn Follower.note(edit self, top: io.Folder, changes: [Change]) {
 
   claim if @is_swept { old @is_swept and @files.keeps_track_of(old @files) }
 
+  @touch_reported(changes)
   written = changed_files(changes)
   for name, was_written in written {
     invariant every other, wait in @files.waiting {
@@ -192,8 +193,19 @@ fn Follower.note(edit self, top: io.Folder, changes: [Change]) {
     match found {
       // A file that came and went unseen calls for no sweep, or a daemon's could prolong the run.
       none => if @files.has(name) { @forget(name) }
-      some(file) if was_written => @files.restart(name, file, Clock.monotonic())
+      some(file) if was_written and not @files.untouched.has(name) =>
+        @files.restart(name, file, Clock.monotonic())
       some(file) => @files.observe(name, file, Clock.monotonic())
+    }
+  }
+}
+
+// The watch lists each file in a folder that it finds again as written, though nobody need have
+// touched it. So only the system's own reports say that an old file has changed.
+fn Follower.touch_reported(edit self, changes: [Change]) {
+  for change in changes {
+    if change.kind is :written | :closed_after_write and not change.was_listed {
+      @files.touch(system.decode_file_name(change.name))
     }
   }
 }

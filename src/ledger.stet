@@ -29,7 +29,15 @@ pub type Ledger {
   clamps: Map<FileId, FileTime> = Map(),
   // The files that were there before the run.
   pub readonly existing: ProofOnly<Map<Text, Snapshot>>,
+  // Those of them that aren't known to have changed. One stays here while it can't be seen.
+  pub readonly untouched: Map<Text, Snapshot>,
 }
+  // An untouched file never waits for a clamp.
+  claim every name, file in @untouched {
+    @existing.get(name) == file
+      and not @waiting.has(name)
+      and (not @done.has(name) or @done.get(name) == Done { file, verdict: :unchanged })
+  }
   // A file is only skipped as unchanged, or as special, if it is.
   claim every name, done in @done {
     (done.verdict is not :unchanged or @existing.get(name) == done.file)
@@ -47,13 +55,15 @@ pub type Ledger {
 
 // `existing` has the files that were there before the run.
 pub fn Ledger.new(rules: Rules, existing: Map<Text, Snapshot>) -> Ledger {
-  var done = Map<Text, Done>()
+  var done = Map<Text, Done>(), untouched = Map<Text, Snapshot>()
   for name, file in existing {
     // The summary will change the log after the last look at it, so that always counts as new.
-    if file.id != rules.own_log { done[name] = Done { file, verdict: :unchanged } }
+    if file.id == rules.own_log { continue }
+    done[name] = Done { file, verdict: :unchanged }
+    untouched[name] = file
   }
 
-  Ledger { rules, done, existing: proof_only(existing) }
+  Ledger { rules, done, existing: proof_only(existing), untouched }
 }
 
 pub fn Ledger.is_settled(self) -> Bool { @waiting.is_empty() }
@@ -65,6 +75,9 @@ pub fn Ledger.due(self, now: MonotonicTime) -> List<Text> {
   @waiting.filter_map((name, wait) => if wait.is_over(now, @rules.quiet) { name } else { none })
 }
 
+// Notes that a file has changed, even if no look shows it.
+pub fn Ledger.touch(edit self, name: Str) { _ = @untouched.swap_remove(name) }
+
 // Starts a file's wait, whatever was known of it. `now` has to be read after the look.
 pub fn Ledger.restart(edit self, name: Str, file: Snapshot, now: MonotonicTime) {
   claim @waiting.get(name) == Wait.unchecked(file, now)
@@ -75,6 +88,11 @@ pub fn Ledger.restart(edit self, name: Str, file: Snapshot, now: MonotonicTime) 
 // Starts a file's wait if this look shows anything new.
 pub fn Ledger.observe(edit self, name: Str, file: Snapshot, now: MonotonicTime) {
   claim @accounts_for(name, file)
+
+  if @untouched.get(name) is some(first) and file.is_unchanged_since(first) {
+    @done[name] = Done { file: first, verdict: :unchanged }
+    return
+  }
 
   is_known = if @waiting.get(name) is some(wait) {
     file.is_unchanged_since(wait.file)
@@ -99,6 +117,7 @@ pub fn Ledger.record(edit self, name: Str, outcome: Outcome) {
 
   _ = @waiting.swap_remove(name)
   _ = @done.swap_remove(name)
+  if outcome is not :gone { @touch(name) }
   match outcome {
     :gone => {}
     :waiting(wait) => @waiting[name] = wait
