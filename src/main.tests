@@ -185,6 +185,18 @@ test "a file that's rewritten around the last listing, and can't be looked at, i
   expect code == 125 and has_logged("failed: \"a\": access is denied")
 }
 
+test "a clamp that failed during the build is tried again at its end" {
+  code = run_beside("out make", () => {
+    write("a")
+    pause(0.5s)
+    Fs.denied = ["out/a"]
+    pause(1s)
+    Fs.denied = []
+  })
+
+  expect code == 0 and is_clamped("out/a")
+}
+
 test "a daemon whose files come and go unseen doesn't hold up the end" {
   code = run_beside("out brief", () => {
     for _ in 0..100 {
