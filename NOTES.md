@@ -39,6 +39,7 @@
   That's so on a network disk, and unless the tool is root, for another user's file or an unreadable one.
 - A new or changed file in the tree counts as failed if the tool was given it open for writing, by any
   descriptor. The one that its standard error goes to always does, since the summary changes it.
+- A file that failed before the last wait is tried once more during it.
 - A folder that can't be read at the end counts as failed, and so does a tree that's missing then.
 - The build may create, remove or replace the tree. The tool never creates it.
 - A relative path without `..` starts from the working folder itself, wherever that's moved. If the

@@ -138,6 +138,12 @@ pub fn Follower.sweep(edit self) {
   @is_swept = true
 }
 
+// Has the next sweep take up each file that failed, since the cause may have passed.
+pub fn Follower.retry_failures(edit self) {
+  @files.forget_failures()
+  @is_swept = false
+}
+
 fn Follower.lose_tree(edit self, take failure: io.Error) {
   @source = :detached
   @files.observe_all(Map(), Clock.monotonic())

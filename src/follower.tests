@@ -249,6 +249,7 @@ test "whatever hides the files for a while, just those that changed are clamped"
 
   for (mishap, sweeps) in mishaps { follower.go_through(mishap, sweeps) }
 
+  follower.retry_failures()
   follower.sweep()
   follower.run_for(3s)
   expect not is_clamped("out/old") and follower.verdict("old") == :unchanged

@@ -112,6 +112,10 @@ pub fn Ledger.observe_all(edit self, files: Map<Text, Snapshot>, now: MonotonicT
   for name, file in files { @observe(name, file, now) }
 }
 
+pub fn Ledger.forget_failures(edit self) {
+  @done.retain((_, done) => done.verdict is not :failed(_))
+}
+
 pub fn Ledger.record(edit self, name: Str, outcome: Outcome) {
   proved require outcome.is_justified()
 

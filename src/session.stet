@@ -74,6 +74,7 @@ fn Session.settle(edit self, max_wait: Duration?, signals: SignalQueue) {
   }
 
   start = Clock.monotonic()
+  @follower.retry_failures()
   loop {
     @follower.sweep()
     if @should_give_up(start, max_wait) { return }
