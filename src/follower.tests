@@ -256,3 +256,18 @@ test "whatever hides the files for a while, just those that changed are clamped"
   expect not is_clamped("out/lib/kept") and follower.verdict("lib/kept") == :unchanged
   expect is_clamped("out/lib/written") and is_clamped("out/lib/reopened") == can_watch
 }
+
+// Starts as if `change` came after the watch began, but before the first listing got to its file.
+fn start_during(change: fn() fails io.Error) -> Follower {
+  source = attach("out", top())
+  change()
+  var follower = start()
+  follower.source = source
+  follower
+}
+
+test "a file that's moved in during the first listing is new" {
+  var follower = start_during(() => io.rename("secrets/key", "out/a"))
+  follower.run_for(3s)
+  expect is_clamped("out/a") and not is_clamped("out/old")
+}
