@@ -271,3 +271,40 @@ test "a file that's moved in during the first listing is new" {
   follower.run_for(3s)
   expect is_clamped("out/a") and not is_clamped("out/old")
 }
+
+type Edit = write | reopen | stamp | chmod | replace | symlink | hard_link
+
+fn apply(change: Edit) {
+  if change is :symlink | :hard_link { io.remove("out/old") }
+  match change {
+    :write => write("old")
+    :reopen => _ = top().open_to_write("old", durable: false)
+    :stamp => set_times("old", at(epoch + 9, epoch + 9))
+    :chmod => file_details.chmod("out/old", 0o700)
+    :replace => io.rename("secrets/key", "out/old")
+    :symlink => file_details.make_symlink("../secrets/key", "out/old")
+    :hard_link => file_details.make_hard_link("secrets/key", "out/old")
+  }
+}
+
+test "every kind of change counts, from the moment that the watch begins" {
+  change = each(Edit.all)
+  is_during_start = each(true, false)
+  var follower = if is_during_start { start_during(() => apply(change)) } else { start() }
+  if not is_during_start { apply(change) }
+  follower.run_for(3s)
+  expect is_clamped("out/old")
+}
+
+test "so do the files of a folder that's made, moved in or renamed" {
+  Fs.files["out/staged/key"] = []
+  origin: Path? = each(none, "secrets", "out/staged")
+  var follower = start_during(() => {
+    if origin is some(folder) { return io.rename(folder, "out/lib") }
+    top().make_folders("lib")
+    write("lib/key")
+  })
+
+  follower.run_for(3s)
+  expect is_clamped("out/lib/key") and not is_clamped("out/old")
+}
