@@ -31,6 +31,7 @@
   moves the ctime, such as a chmod.
 - A file from before the run is still unchanged after its folder was away or unreadable for a while.
   It counts as new under any other name, or if it couldn't be seen at the start.
+- With no command, changes count once the watch is set up, which takes a moment on a large tree.
 - The quiet interval counts from when the file is first found closed, about 0.1 s after its last change.
 - A read that raises a clamped file's access time is put right at the end, after another quiet interval.
 - A symbolic link's own times are clamped. Pipes, sockets and devices are skipped, as "special".

@@ -42,6 +42,9 @@ pub type Follower {
   pub readonly is_swept: Bool = false,
   // The files that were found to be due, and haven't been tried yet.
   due: List<Text> = [],
+  // The folders that the watch has ever lost. When it finds one again, it reports all of its files
+  // as written, though nobody need have touched them.
+  lost_folders: Set<Text> = Set(),
 }
   claim every method { @files.has_same_start(old @files) }
   // Only `advance` can give a file a wait that allows a clamp.
@@ -206,14 +209,26 @@ fn Follower.note(edit self, top: io.Folder, changes: [Change]) {
   }
 }
 
-// The watch lists each file in a folder that it finds again as written, though nobody need have
-// touched it. So only the system's own reports say that an old file has changed.
+// An old file that's reported has changed, even if the first listing came too late to show it.
 fn Follower.touch_reported(edit self, changes: [Change]) {
   for change in changes {
-    if change.kind is :written | :closed_after_write and not change.was_listed {
-      @files.touch(system.decode_file_name(change.name))
+    name = system.decode_file_name(change.name)
+    if change.is_folder {
+      if change.kind is :moved_away | :unreadable { @lost_folders.add(name) }
+    } else if not (change.was_listed and @is_in_lost_folder(name)) {
+      @files.touch(name)
     }
   }
+}
+
+fn Follower.is_in_lost_folder(self, name: Str) -> Bool {
+  var path = name
+  while path.cut_last('/') is (parent, some(_)) {
+    if @lost_folders.has(parent) { return true }
+    path = parent
+  }
+
+  false
 }
 
 fn Follower.forget(edit self, name: Str) {

@@ -10,11 +10,13 @@ import ./waits { Wait }
 pub data Done { file: Snapshot, verdict: Verdict }
 
 // Whether the verdict is still true of a file that now looks like `current`. It isn't if a read has
-// raised the access time of a file that was early.
+// raised the access time of a file that was early. Only `Ledger.untouched` can vouch for an old
+// file.
 fn Done.covers(self, current: Snapshot, epoch: Epoch) -> Bool {
   claim if result { current.id == @file.id and current.changed == @file.changed }
   claim if result and @verdict is :clamped | :already_early { not current.times.are_late(epoch) }
 
+  if @verdict is :unchanged { return false }
   has_to_be_early = @verdict is :clamped | :already_early
   current.is_unchanged_since(@file) and not (has_to_be_early and current.times.are_late(epoch))
 }
