@@ -211,6 +211,20 @@ test "a daemon whose files come and go unseen doesn't hold up the end" {
   expect code == 0
 }
 
+test "a named pipe that's always in use doesn't hold up the end" {
+  code = run_beside("out brief", () => {
+    file_details.make_pipe("out/pipe", 0o600)
+    for tick in 0..100 {
+      set_times("pipe", at(epoch + tick, epoch + tick))  // Each write to a pipe moves its times.
+      pause(10ms)
+    }
+
+    expect has_logged("1 special")
+  })
+
+  expect code == 0
+}
+
 test "a signal goes to the build, and what it wrote is still clamped" {
   Signals.after(1.5s, :term)
   expect run_beside("out make", () => write("a")) == 128 + 15

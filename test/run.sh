@@ -60,6 +60,12 @@ build 0 'exec 3> out/slow; echo text >&3; (sleep 1; stat -c %Y out/slow > seen) 
 [ "$(cat seen)" -gt 1000000000 ] || fail "a file was clamped while it was open"
 expect_clamped out/slow
 
+# A daemon goes on writing to a named pipe until the tool has ended.
+build 0 'mkfifo out/pipe; touch running
+  timeout 150 sh -c "while [ -e running ]; do echo; sleep 0.01; done" > out/pipe &
+  cat out/pipe > /dev/null &'
+rm running
+
 # After its clamp, one file is read and one is written through a name outside. No watch sees those.
 build 0 'echo text > out/read; echo > out/linked; ln out/linked alias
   until [ "$(stat -c %Y out/read out/linked | uniq)" = 1000000000 ]; do sleep 0.1; done
