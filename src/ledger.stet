@@ -46,6 +46,8 @@ pub type Ledger {
       and (done.verdict is not :special or done.file.kind is not (:file | :link))
   }
   claim every method { @has_same_start(old self) }
+  // The run never waits for a file that it can't clamp.
+  claim every _, wait in @waiting { wait.file.kind is :file | :link }
   // No file is counted twice.
   claim every name, _ in @waiting { not @done.has(name) }
   // Only the outcome of an attempt can give a file a wait that allows a clamp.
