@@ -130,7 +130,7 @@ fn attempt_in(folder: io.Folder, name: Str, wait: Wait, rules: Rules) -> Outcome
   if not wait.is_over(Clock.monotonic(), rules.quiet) { return :waiting(wait) }
   file = tree.look(folder, name) else return :gone
   if not file.is_unchanged_since(wait.file) { return wait_again(file) }
-  if file.kind is not (:file | :link) { return :settled(file, :special) }
+  if file.is_special() { return :settled(file, :special) }
   if rules.own_outputs.has(file.id) { return :settled(file, :failed(:own_output)) }
 
   writer = if file.kind is :link { Writer.closed } else { find_writer(folder, name) }

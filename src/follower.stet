@@ -199,12 +199,16 @@ fn Follower.note(edit self, top: io.Folder, changes: [Change]) {
       continue
     }
 
-    match found {
-      // A file that came and went unseen calls for no sweep, or a daemon's could prolong the run.
-      none => if @files.has(name) { @forget(name) }
-      some(file) if was_written and not @files.untouched.has(name) =>
+    if found is some(file) and not file.is_special() {
+      if was_written and not @files.untouched.has(name) {
         @files.restart(name, file, Clock.monotonic())
-      some(file) => @files.observe(name, file, Clock.monotonic())
+      } else {
+        @files.observe(name, file, Clock.monotonic())
+      }
+    } else if @files.has_file(name) {
+      // A pipe, or a file that came and went unseen, calls for no sweep. Otherwise a daemon's could
+      // prolong the run.
+      @forget(name)
     }
   }
 }

@@ -89,7 +89,7 @@ test "a file that changes between falling due and its turn waits again" {
   _ = top().open_to_write(reopened, durable: false)
   top().remove(removed, durable: false)
   follower.run_for(1.9s)
-  expect not is_clamped("out/{reopened}") and not follower.files.has(removed)
+  expect not is_clamped("out/{reopened}") and not follower.files.has_file(removed)
   follower.run_for(1s)
   expect is_clamped("out/{reopened}") and follower.files.is_settled()
 }

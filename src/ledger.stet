@@ -72,7 +72,10 @@ pub fn Ledger.new(rules: Rules, existing: Map<Text, Snapshot>) -> Ledger {
 
 pub fn Ledger.is_settled(self) -> Bool { @waiting.is_empty() }
 
-pub fn Ledger.has(self, name: Str) -> Bool { @waiting.has(name) or @done.has(name) }
+// Whether the name was last seen as a file or a link.
+pub fn Ledger.has_file(self, name: Str) -> Bool {
+  @waiting.has(name) or (@done.get(name) is some(done) and not done.file.is_special())
+}
 
 // The files that are ready for an attempt.
 pub fn Ledger.due(self, now: MonotonicTime) -> List<Text> {
@@ -84,7 +87,7 @@ pub fn Ledger.touch(edit self, name: Str) { _ = @untouched.swap_remove(name) }
 
 // Starts a file's wait, whatever was known of it. `now` has to be read after the look.
 pub fn Ledger.restart(edit self, name: Str, file: Snapshot, now: MonotonicTime) {
-  claim @waiting.get(name) == Wait.unchecked(file, now)
+  claim file.is_special() or @waiting.get(name) == Wait.unchecked(file, now)
 
   @record(name, :waiting(Wait.unchecked(file, now)))
 }
@@ -128,6 +131,10 @@ pub fn Ledger.record(edit self, name: Str, outcome: Outcome) {
   if outcome is not :gone { @touch(name) }
   match outcome {
     :gone => {}
+    :waiting(wait) if wait.file.is_special() => @done[name] = Done {
+      file: wait.file,
+      verdict: :special,
+    }
     :waiting(wait) => @waiting[name] = wait
     :settled(file, verdict) => {
       if verdict is :clamped { @clamps[file.id] = file.times.modified }

@@ -26,6 +26,9 @@ fn snapshot_of(metadata: unix.Metadata) -> Snapshot? {
   }
 }
 
+// It's a pipe, a socket or a device, whose times are never clamped.
+pub fn Snapshot.is_special(self) -> Bool { @kind is not (:file | :link) }
+
 // Reading a file may move its access time, but that isn't a change.
 pub fn Snapshot.is_unchanged_since(self, earlier: Snapshot) -> Bool {
   @id == earlier.id
