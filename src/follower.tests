@@ -113,6 +113,18 @@ test "two names of one file don't keep waking each other" {
   expect follower.verdict("a") == :clamped and follower.verdict("b") == :clamped
 }
 
+test "a writer's close by one name starts the interval again for the other" {
+  var follower = start()
+  write("a")
+  file_details.make_hard_link("out/a", "out/b")
+  follower.run_for(1.9s)
+  _ = top().open_to_write("b", durable: false)
+  follower.run_for(1.9s)
+  expect FileControl.set_times_in never called
+  follower.run_for(1s)
+  expect is_clamped("out/a")
+}
+
 test "nothing is clamped through a link to a folder" {
   var follower = start()
   file_details.make_symlink("../secrets", "out/link")
