@@ -125,6 +125,28 @@ test "a writer's close by one name starts the interval again for the other" {
   expect is_clamped("out/a")
 }
 
+// Someone opens the file for writing by one of its names, and then there's a pause.
+data Visit { name: Alias, writes: Bool, pause: Tenths }
+type Alias = a | b | c
+type Tenths = Int where 1 <= it <= 19
+type Visits = List<Visit> where it.size <= 6
+
+test "a file has one quiet interval, whichever of its names are used" (visits: Visits) {
+  var follower = start()
+  write("a")
+  for name in ["b", "c"] { file_details.make_hard_link("out/a", "out/{name}") }
+
+  for visit in visits {
+    name = visit.name.name
+    if visit.writes { write(name) } else { _ = top().open_to_write(name, durable: false) }
+    follower.run_for(100ms * visit.pause)
+    expect FileControl.set_times_in never called
+  }
+
+  follower.run_for(2.2s)
+  expect is_clamped("out/a")
+}
+
 test "nothing is clamped through a link to a folder" {
   var follower = start()
   file_details.make_symlink("../secrets", "out/link")
