@@ -10,7 +10,7 @@ import unix { Change }
 import ./clamp { Rules }
 import ./ledger { Ledger }
 import ./root { Root }
-import ./tree
+import ./tree { FileId }
 import ./waits { Wait }
 
 // How often the waiting files are checked for one that's due.
@@ -185,6 +185,7 @@ fn Follower.note(edit self, top: io.Folder, changes: [Change]) {
 
   @touch_reported(changes)
   written = changed_files(changes)
+  var written_ids = Set<FileId>()
   for name, was_written in written {
     invariant every other, wait in @files.waiting {
       wait.writer is :unchecked
@@ -202,6 +203,7 @@ fn Follower.note(edit self, top: io.Folder, changes: [Change]) {
     if found is some(file) and not file.is_special() {
       if was_written and not @files.untouched.has(name) {
         @files.restart(name, file, Clock.monotonic())
+        written_ids.add(file.id)
       } else {
         @files.observe(name, file, Clock.monotonic())
       }
@@ -211,6 +213,9 @@ fn Follower.note(edit self, top: io.Folder, changes: [Change]) {
       @forget(name)
     }
   }
+
+  // The watch only reports the name that the writer used.
+  @files.restart_links(written_ids, Clock.monotonic())
 }
 
 // An old file that's reported has changed, even if the first listing came too late to show it.

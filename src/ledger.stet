@@ -92,6 +92,16 @@ pub fn Ledger.restart(edit self, name: Str, file: Snapshot, now: MonotonicTime) 
   @record(name, :waiting(Wait.unchecked(file, now)))
 }
 
+// Starts the waits of these files again, under all of their names.
+pub fn Ledger.restart_links(edit self, ids: Set<FileId>, now: MonotonicTime) {
+  if ids.is_empty() { return }
+  for _, edit wait in @waiting {
+    if wait.writer is not :unchecked and ids.has(wait.file.id) {
+      wait = Wait.unchecked(wait.file, now)
+    }
+  }
+}
+
 // Starts a file's wait if this look shows anything new.
 pub fn Ledger.observe(edit self, name: Str, file: Snapshot, now: MonotonicTime) {
   claim @accounts_for(name, file)
