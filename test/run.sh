@@ -42,6 +42,8 @@ expect_late() { [ "$(stat -c %Y "$1")" -gt 1000000000 ] || fail "$1 was clamped"
 build 7 'echo > out/a; exit 7'
 expect_clamped out/a
 build 137 'kill -KILL $$'
+build 125 'kill -TTIN $$'
+grep -q 'ended sh: it needed the terminal' err || fail "a build was ended without a word"
 [ "$(echo in | build 0 'cat; echo three >&3' 3>&1)" = "$(printf 'in\nthree')" ] || fail "lost a stream"
 
 # Odd names, an early file, a named pipe, and links that lead out.
