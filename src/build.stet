@@ -34,14 +34,19 @@ pub fn Build.wait(edit self) { @processes.wait() }
 
 // Returns the exit code once, after a `wait` has seen the build end.
 pub fn Build.take_exit_code(edit self) -> u8? {
-  :exited(_, result) = try @processes.next() else panic("a child with no pipes can only exit")
-  match result.status {
+  // A code that isn't the build's own comes with a reason.
+  claim after Children<()>.next returned some(:exited(_, ended)) {
+    ended.status is :exited(_) | :killed(_) or Log.line called
+  }
+
+  :exited(_, ending) = try @processes.next() else panic("a child with no pipes can only exit")
+  match ending.status {
     :failed(reason) => Log.line("timeclamp: can't run {@program}: {reason}")
     :not_runnable => Log.line("timeclamp: can't run {@program}: it isn't a program")
     else => {}
   }
 
-  shell_code(result.status)
+  shell_code(ending.status)
 }
 
 // The status as a shell reports it.
