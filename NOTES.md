@@ -52,6 +52,8 @@
 - The summary counts the names that are in the tree at the end, each once.
 - SIGINT, SIGTERM and SIGHUP are passed to a running build, and the files still get to settle after it.
   SIGINT isn't passed on at a terminal, which sends it to the build itself.
+- A build that's stopped for using the terminal while the tool isn't, as from a process group of its
+  own, is killed. The tool says so, and exits with 125.
 - Signals within 100 ms of each other count as one. So may two that are further apart, if the tool is
   busy in between.
 - If the last wait lasts 5 s more than the quiet interval, the tool names one file that it's waiting for.

@@ -43,7 +43,9 @@ pub fn Build.take_exit_code(edit self) -> u8? {
   match ending.status {
     :failed(reason) => Log.line("timeclamp: can't run {@program}: {reason}")
     :not_runnable => Log.line("timeclamp: can't run {@program}: it isn't a program")
-    else => {}
+    :needs_terminal => Log.line("timeclamp: ended {@program}: it needed the terminal")
+    :timed_out | :too_large | :canceled => panic("the build has no limits, and is never stopped")
+    :exited(_) | :killed(_) => {}
   }
 
   shell_code(ending.status)
