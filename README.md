@@ -41,7 +41,8 @@ neither after the epoch isn't touched. The epoch and the quiet interval are thos
 - The system has just answered that the file has no writer, unless it's a symbolic link.
 - It gave the same answer at least the quiet interval earlier, and the file has the same inode and
   ctime as then.
-- A write or a writer's close that the tool has read from the watch starts that interval again.
+- A write or a writer's close that the tool has read from the watch starts that interval again, for
+  the name that the writer used. That it does so for the file's other hard links is only tested.
 
 **Links.** Files are only listed and clamped below a folder that was found, without following a link,
 at a place that was fixed before the build started. From there they're reached by calls that follow
@@ -52,7 +53,7 @@ no link. That the place is the one which TREE named is only tested.
 - The tool listed the tree after that, and after its last clamp, and no failure was reported but that
   a name was gone.
 - Each file in that listing had neither time after the epoch, or was a pipe, a socket or a device, or
-  had the same name, inode and ctime as before the build.
+  had the same name, inode and ctime as when the tool first listed the tree.
 
 **Failure.** If the build exits with another code, so does the tool. If a signal kills it, the code
 is 128 plus the signal, and if it can't be started, the code isn't 0.
@@ -62,14 +63,17 @@ is 128 plus the signal, and if it can't be started, the code isn't 0.
   opens the file in that gap has it clamped under it, and the file is clamped again after it's closed.
   One that gives the file an earlier time in that gap has that time raised to the epoch.
 - **Only the watch shows a writer that comes and goes without moving the ctime.** So that doesn't
-  delay a clamp if the watch loses it, if the tree is being scanned, or if it's after the tool last
-  read the watch. That's read before each batch of up to 1,000 files.
+  delay a clamp if the watch loses it, if the tree is being scanned, if it uses a hard link outside
+  the tree, or if it's after the tool last read the watch. That's read before each batch of up to
+  1,000 files.
 - **A listing takes time.** The tool reads the watch once more after its last one, which is only
   tested. A program that goes on writing after that can still leave a file late.
 
 ## What's only tested
-That files do get clamped, that a run ends, that a listing has every file and describes it rightly,
-and that the command which runs is the one you gave. So are the summary and the signals. The tests in
-src/ use a fake disk, compare the whole tool with a model of files and one of folders and links, and
-fail file calls one at a time. The scripts in test/ use real processes, a mapped file, a build of
-50,000 files, and one that keeps swapping folders for links.
+That new files do get clamped and unchanged ones don't, that a run ends, that a listing has every file
+and describes it rightly, and that the command which runs is the one you gave. So are the summary, the
+signals, and that a run fails if its tree is gone or its summary goes into the tree.
+
+The tests in src/ use a fake disk, compare the whole tool with a model of files and one of folders and
+links, and fail file calls one at a time. The scripts in test/ use real processes, descriptors and
+working folders, a mapped file, a build of 50,000 files, and one that keeps swapping folders for links.

@@ -46,7 +46,7 @@ pub type Ledger {
       and (done.verdict is not :special or done.file.kind is not (:file | :link))
   }
   claim every method { @has_same_start(old self) }
-  // The run never waits for a file that it can't clamp.
+  // The run never waits for a pipe, a socket or a device.
   claim every _, wait in @waiting { wait.file.kind is :file | :link }
   // No file is counted twice.
   claim every name, _ in @waiting { not @done.has(name) }
