@@ -9,6 +9,8 @@ import ./waits { Wait, Writer }
 pub data Rules {
   epoch: Epoch,
   quiet: Duration,
+  // The whole tree is to be clamped, and only once the build has succeeded.
+  is_release: Bool = false,
   // The files that this process holds open for writing. A wait for one of them would never end.
   own_outputs: List<FileId> = [],
   // The one that the summary will go to.

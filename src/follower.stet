@@ -71,6 +71,9 @@ pub fn Follower.start(path: Setting, rules: Rules) -> Follower {
     return Follower { root, files: Ledger.new(rules, Map()) }
   }
 
+  // In a release no file counts as old. A listing or a watch would raise the folders' access times.
+  if rules.is_release { return Follower { root, files: Ledger.new(rules, Map()) } }
+
   // The watch begins before the listing, so that no file can change unseen between the two.
   source = attach(root.path, top)
   Follower { root, source, files: Ledger.new(rules, tree.list(top).files) }

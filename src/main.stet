@@ -1,4 +1,5 @@
-// timeclamp [--epoch SECONDS] [--quiet DURATION] [--max-wait DURATION] TREE [-- COMMAND...]
+// timeclamp [--release] [--epoch SECONDS] [--quiet DURATION] [--max-wait DURATION] TREE
+//     [-- COMMAND...]
 //
 // Clamps the times of the files that are written in TREE, as each one settles.
 import children { Children }
@@ -26,6 +27,7 @@ import ./waits { Wait }
 data Options {
   tree: cli.File,       // the build's output folder
   command: List<Text>,  // the build, and its arguments
+  release: Bool,        // clamp all of TREE, and only once COMMAND has succeeded
   epoch: Epoch?,        // the release time, in seconds since 1970 (default: $SOURCE_DATE_EPOCH)
   quiet: Quiet = 1s,    // how long a file has to go unchanged before it's clamped
   max_wait: MaxWait?,   // how long to wait for files to settle at the end (default: no limit)
@@ -94,6 +96,7 @@ fn main() -> u8 {
   rules = Rules {
     epoch,
     quiet: options.quiet,
+    is_release: options.release,
     own_outputs: descriptors.outputs(),
     own_log: descriptors.log(),
   }
@@ -160,9 +163,10 @@ claim never uses Wait.checked except [clamp.attempt_in]
 // Those of `Follower.advance` cover every wait that an attempt is given.
 claim never uses clamp.attempt except [Follower.advance]
 
-// Each attempt goes by the quiet interval and the epoch that the user asked for.
+// Each attempt goes by the mode, the quiet interval and the epoch that the user asked for.
 claim before clamp.attempt(_, _, _, rules) {
   last cli.read<Options> returned options
+    and rules.is_release == options.release
     and rules.quiet == options.quiet
     and last choose_epoch(options.epoch) returned epoch
     and rules.epoch == epoch

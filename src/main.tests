@@ -297,6 +297,64 @@ test "whichever file call fails, a success means that every new file was clamped
   expect code == 125 or (code == 0 and is_clamped("out/a") and is_clamped("out/lib/b"))
 }
 
+// With --release.
+const build_failed = "timeclamp: the build failed, so nothing was clamped"
+
+test "a release clamps nothing until the build has succeeded, and then old files too" {
+  file_details.make_symlink("../secrets", "out/link")
+  code = run_beside("--release out make", () => {
+    write("new")
+    pause(9.9s)
+    expect FileControl.set_times_in never called
+  })
+
+  expect code == 0 and is_clamped("out/new") and is_clamped("out/old") and is_clamped("out/link")
+  expect not is_clamped("secrets/key") and has_logged("0 unchanged")
+}
+
+test "a release that fails, is killed or can't start is left as it is, without a wait" {
+  (command, expected) = each(
+    ("make broken", u8(3)),
+    ("make", u8(128 + 15)),
+    ("nonesuch", u8(127)),
+    ("notes.txt", u8(126)),
+  )
+  if command == "make" {
+    for time in [5s, 5.05s] { Signals.after(time, :term) }
+  }
+
+  _writer = start_writing("log")
+  start = Clock.monotonic()
+  expect run("--release out {command}") == expected and Clock.monotonic() - start < 10.1s
+  expect FileControl.set_times_in never called and Watch.open never called
+  expect Log.lines.last() == build_failed and not has_logged("skipped")
+}
+
+test "a release passes on each signal but an echo" {
+  for time in [1s, 1.05s, 1.14s, 5s] { Signals.after(time, :term) }
+  for _ in 0..3 { Exec.signal.answer_next(:done) }  // The build carries on.
+  expect run("--release out make") == 0 and is_clamped("out/old")
+  expect Exec.signal.calls.size == 3
+}
+
+test "a release with no command finishes the tree at once, and fails if there's none" {
+  start = Clock.monotonic()
+  expect run("--release out") == 0 and is_clamped("out/old")
+  expect 1s <= Clock.monotonic() - start < 1.5s
+  expect run("--release typo") == 125 and has_logged("failed: \"typo\": no such file or folder")
+}
+
+test "a signal or --max-wait ends a release's last wait" {
+  (words, end) = each(("out", 20s), ("out make", 20s), ("--max-wait 3s out make", 13s))
+  Signals.after(20s, :int)
+  _writer = start_writing("log")
+  start = Clock.monotonic()
+  expect run("--release {words}") == 125 and end <= Clock.monotonic() - start < end + 0.2s
+  expect is_clamped("out/old") and has_logged("still busy: log: it's open for writing")
+}
+
+test "--release takes no value" { expect run("--release=yes out") == 2 }
+
 // The model. Several writers work on three names, and the files are checked between their steps.
 type Name = a | b | c
 

@@ -1,5 +1,6 @@
 // The event loop. It follows the tree until the build ends, or with no build until a signal
-// arrives, and then until every file has settled.
+// arrives, and then until every file has settled. A release leaves the tree alone until that last
+// wait, and only has one if the build succeeds.
 import sockets { SignalQueue }
 import tasks
 import unix { SignalKind }
@@ -38,12 +39,17 @@ pub fn run(take follower: Follower, command: [Text], max_wait: Duration?) -> u8 
     code = session.follow(command, signals)
 
     // The echoes end before the first sweep, so that a signal during a long one counts.
-    while session.echoes_end is not none { session.step(signals) }
+    while session.echoes_end is not none { session.step_before_last_wait(signals) }
 
     session.is_interrupted = false
-    session.settle(max_wait, signals)
+    if session.has_last_wait(code) { session.settle(max_wait, signals) }
     code
   })
+
+  if not session.has_last_wait(build_code) {
+    Log.line("timeclamp: the build failed, so nothing was clamped")
+    return build_code
+  }
 
   for line in summary.lines(session.follower.files, session.follower.unreadable) {
     Log.line("timeclamp: {line}")
@@ -52,17 +58,22 @@ pub fn run(take follower: Follower, command: [Text], max_wait: Duration?) -> u8 
   summary.exit_code(build_code, session.follower.files, session.follower.unreadable)
 }
 
-// Follows the tree until the build ends, and returns its exit code.
+fn Session.is_release(self) -> Bool { @follower.files.rules.is_release }
+
+// A release that failed is left as it is, so that make can resume it.
+fn Session.has_last_wait(self, build_code: u8) -> Bool { build_code == 0 or not @is_release() }
+
+// Goes on until the build ends, and returns its exit code.
 fn Session.follow(edit self, command: [Text], signals: SignalQueue) -> u8 {
   [program, ..] = command else {
-    while not @is_interrupted { @step(signals) }
+    while not @is_release() and not @is_interrupted { @step(signals) }
 
     return 0  // With no build, only the files decide.
   }
 
   @build = Build.start(program, command[1..])
   loop {
-    @step(signals)
+    @step_before_last_wait(signals)
     if @build.take_exit_code() is some(code) { return code }
   }
 }
@@ -101,6 +112,19 @@ fn Session.explain_long_wait(edit self, start: MonotonicTime) {
     Log.line("timeclamp: {line}")
     @has_explained_wait = true
   }
+}
+
+fn Session.step_before_last_wait(edit self, signals: SignalQueue) {
+  if @is_release() { @idle(signals) } else { @step(signals) }
+}
+
+// Waits for a signal, or for the end of the build or of the echoes, without a look at the tree.
+fn Session.idle(edit self, signals: SignalQueue) {
+  wait = if @echoes_end is some(end) { max(end - Clock.monotonic(), 0s) } else { forever }
+  received =
+    tasks.cancel_when_with(edit @build, () => signals.next(wait), (edit build) => build.wait())
+  if received is some(signal) { @handle_signal(signal) }
+  @end_echoes(signals)
 }
 
 fn Session.step(edit self, signals: SignalQueue) {
