@@ -1,4 +1,5 @@
-// Clamps one file, if it has settled. This is the only module that changes anything on the disk.
+// Clamps one file or folder, if it has settled. This is the only module that changes anything on
+// the disk.
 import file_details
 import io
 import system { FsError }
@@ -9,7 +10,7 @@ import ./waits { Wait, Writer }
 pub data Rules {
   epoch: Epoch,
   quiet: Duration,
-  // The whole tree is to be clamped, and only once the build has succeeded.
+  // The whole tree is to be clamped, folders included, and only once the build has succeeded.
   is_release: Bool = false,
   // The files that this process holds open for writing. A wait for one of them would never end.
   own_outputs: List<FileId> = [],
@@ -32,7 +33,8 @@ pub type Outcome = gone | waiting(Wait) | settled(Snapshot, Verdict)
 // An attempt never skips a file as unchanged, and only as special if it is.
 pub spec fn Outcome.is_justified(self) -> Bool {
   if self is :settled(file, verdict) {
-    verdict is not :unchanged and (verdict is not :special or file.kind is not (:file | :link))
+    verdict is not :unchanged
+      and (verdict is not :special or file.kind is not (:file | :link | :folder))
   }
 }
 
@@ -53,15 +55,19 @@ pub fn attempt(top: io.Folder, name: Str, wait: Wait, rules: Rules) -> Outcome {
   claim before attempt_in(_, _, its_wait, its_rules) { its_wait == wait and its_rules == rules }
   claim if result is :waiting(_) { last attempt_in returned outcome and outcome == result }
 
-  // One handle on the parent serves every step, so all of them are about the same folder.
-  top.with_parent(name, (folder, base) => attempt_in(folder, base, wait, rules)) catch e {
+  {
+    if name == tree.top_name { return attempt_in(top, name, wait, rules) }
+
+    // One handle on the parent serves every step, so all of them are about the same folder.
+    top.with_parent(name, (folder, base) => attempt_in(folder, base, wait, rules))
+  } catch e {
     if tree.is_gone(e) { :gone } else { :settled(wait.file, :failed(:refused(e.reason))) }
   }
 }
 
 fn attempt_in(folder: io.Folder, name: Str, wait: Wait, rules: Rules) -> Outcome {
   // The looks, the check for writers and the clamp are all of one name in one folder.
-  claim before tree.look(parent, target) { identical(parent, folder) and target == name }
+  claim before tree.look(parent, target, _) { identical(parent, folder) and target == name }
   claim before io.Folder.is_open_for_writing(parent, target) {
     identical(parent, folder) and target == name
   }
@@ -74,11 +80,17 @@ fn attempt_in(folder: io.Folder, name: Str, wait: Wait, rules: Rules) -> Outcome
   claim before file_details.set_metadata(_, target, _, modified, accessed, _, _) {
     target == name
       and last tree.look(_, name) returned some(file)
-      and file.times.are_late(rules.epoch)
+      and not file.is_early(rules.epoch)
       and modified is some(new_modified)
       and accessed is some(new_accessed)
       and times.is_clamp_of(new_modified, file.times.modified, rules.epoch)
       and times.is_clamp_of(new_accessed, file.times.accessed, rules.epoch)
+  }
+
+  // Only a release touches a folder, and nothing touches a pipe, a socket or a device.
+  claim before file_details.set_metadata(_, _, _, _, _, _, _) {
+    last tree.look(_, name) returned some(file)
+      and (file.kind is :file | :link or (file.kind is :folder and rules.is_release))
   }
 
   // Nothing but the times is ever set.
@@ -87,10 +99,10 @@ fn attempt_in(folder: io.Folder, name: Str, wait: Wait, rules: Rules) -> Outcome
     mode is none and user is none and group is none
   }
 
-  // The system has just said that the file has no writer. A link can't be opened at all.
+  // The system has just said that the file has no writer. A link or a folder can't have one.
   claim before file_details.set_metadata(_, _, _, _, _, _, _) {
     (last io.Folder.is_open_for_writing(_, name) returned some(false))
-      or (last tree.look(_, name) returned some(file) and file.kind is :link)
+      or (last tree.look(_, name) returned some(file) and file.kind is :link | :folder)
   }
 
   // The whole quiet interval has passed since it was found closed, and it's still the same file,
@@ -106,15 +118,16 @@ fn attempt_in(folder: io.Folder, name: Str, wait: Wait, rules: Rules) -> Outcome
   // The clock is read first, then comes the look, and the check for writers is last.
   claim before file_details.set_metadata(_, _, _, _, _, _, _) {
     (after Clock.monotonic returned _ { tree.look called })
-      and (after tree.look(_, _) returned some(file) {
-        file.kind is :link or io.Folder.is_open_for_writing called
+      and (after tree.look(_, _, _) returned some(file) {
+        file.kind is :link | :folder or io.Folder.is_open_for_writing called
       })
   }
 
   // A file is only found closed on the system's word. Its new wait has what the look saw, and a
   // time from after both.
   claim if succeeds and result is :waiting(next) and next != wait and next.writer is :closed {
-    (next.file.kind is :link or last io.Folder.is_open_for_writing(_, name) returned some(false))
+    (next.file.kind is :link | :folder
+        or last io.Folder.is_open_for_writing(_, name) returned some(false))
       and (last tree.look(_, name) returned some(file) and file == next.file)
       and (last Clock.monotonic returned now and now == next.since)
       and (after tree.look returned _ { Clock.monotonic called })
@@ -123,33 +136,35 @@ fn attempt_in(folder: io.Folder, name: Str, wait: Wait, rules: Rules) -> Outcome
 
   // A file only counts as done if the last look at it found early times.
   claim if succeeds and result is :settled(file, :clamped | :already_early) {
-    not file.times.are_late(rules.epoch) and last tree.look(_, name) returned some(file)
+    file.is_early(rules.epoch) and last tree.look(_, name) returned some(file)
   }
 
   claim if succeeds { result.is_justified() }
 
   // The clock is read before the look, so that the two looks span the whole interval.
   if not wait.is_over(Clock.monotonic(), rules.quiet) { return :waiting(wait) }
-  file = tree.look(folder, name) else return :gone
+  file = tree.look(folder, name, with_folders: rules.is_release) else return :gone
   if not file.is_unchanged_since(wait.file) { return wait_again(file) }
   if file.is_special() { return :settled(file, :special) }
   if rules.own_outputs.has(file.id) { return :settled(file, :failed(:own_output)) }
 
-  writer = if file.kind is :link { Writer.closed } else { find_writer(folder, name) }
+  writer = if file.kind is :link | :folder { Writer.closed } else { find_writer(folder, name) }
   if writer is :open { return wait_again(file, writer) }
   if wait.writer is not :closed and wait.writer != writer { return wait_again(file, writer) }
-  if not file.times.are_late(rules.epoch) { return :settled(file, :already_early) }
+  if not file.is_late(rules.epoch) { return :settled(file, :already_early) }
   if writer is :unknown { return :settled(file, :failed(:writers_unknown)) }
 
   lowered = file.times.clamped(rules.epoch)
   file_details.set_metadata(folder, name, modified: lowered.modified, accessed: lowered.accessed)
 
-  clamped = tree.look(folder, name) else return :gone
-  if not clamped.times.are_late(rules.epoch) { return :settled(clamped, :clamped) }
+  clamped = tree.look(folder, name, with_folders: rules.is_release) else return :gone
+  if not clamped.is_late(rules.epoch) { return :settled(clamped, :clamped) }
 
   // A disk that can't store the epoch, such as FAT before 1980, reports no error. If the times did
-  // move, another program may have got in after the clamp.
-  if clamped.times == file.times {
+  // move, another program may have got in after the clamp. A folder's access time tells nothing,
+  // since the next listing raises it again.
+  if clamped.times.modified == file.times.modified
+      and (file.kind is :folder or clamped.times.accessed == file.times.accessed) {
     :settled(clamped, :failed(:not_kept))
   } else {
     wait_again(clamped)

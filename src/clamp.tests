@@ -112,3 +112,38 @@ test "a clamp that the disk ignores is a failure" {
   FileControl.set_times_in.answer_next(:done)
   expect settle("a") is :settled(_, :failed(:not_kept))
 }
+
+const release = Rules { ..rules, is_release: true }
+
+fn settle_folder(name: Str) -> Outcome {
+  folder = tree.look(top(), name, with_folders: true) else panic("the folder is missing")
+  wait = Wait.checked(folder, Clock.monotonic(), :closed)
+  _ = tasks.sleep(2s)
+  attempt(top(), name, wait, release)
+}
+
+test "a late folder has each of its late times lowered" {
+  name = each("lib", tree.top_name)
+  accessed = each(5, epoch + 1)
+  set_times(name, at(epoch + 1, accessed))
+  expect settle_folder(name) is :settled(_, :clamped)
+  expect tree.look(top(), name, with_folders: true)?.times == at(epoch, min(accessed, epoch))
+}
+
+test "a folder with an early modification time isn't touched, whatever its access time" {
+  set_times("lib", at(each(5, epoch), epoch + 1))
+  expect settle_folder("lib") is :settled(_, :already_early)
+  expect FileControl.set_times_in.calls.size == 1
+}
+
+test "a folder whose modification time the disk won't lower is a failure, not a new wait" {
+  set_times("lib", at(epoch + 1, epoch + 1))
+  kept = file_details.metadata_in(top(), "lib") else panic("the folder is missing")
+  set_times("lib", at(epoch + 1, epoch + 9))
+  listed = file_details.metadata_in(top(), "lib") else panic("the folder is missing")
+
+  // The last is for the look after the clamp, which finds that only the access time has moved.
+  for metadata in [listed, listed, listed, kept] { FileInfo.stat.answer_next(:ok(metadata)) }
+
+  expect settle_folder("lib") is :settled(_, :failed(:not_kept))
+}

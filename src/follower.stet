@@ -138,7 +138,10 @@ pub fn Follower.advance(edit self, changes: [Change]) {
 pub fn Follower.sweep(edit self) {
   claim if @unreadable.is_empty() { agrees_with_last_listing(@files) }
 
-  listing = tree.list(@root.open()) catch e { return @lose_tree(e) }
+  listing = tree.list(@root.open(), with_folders: @files.rules.is_release) catch e {
+    return @lose_tree(e)
+  }
+
   @files.observe_all(listing.files, Clock.monotonic())
   @unreadable = listing.unreadable
   @is_swept = true
@@ -153,7 +156,12 @@ pub fn Follower.retry_failures(edit self) {
 fn Follower.lose_tree(edit self, take failure: io.Error) {
   @source = :detached
   @files.observe_all(Map(), Clock.monotonic())
-  @unreadable = [failure]
+
+  // A release has a name for the tree's own folder. If there's no such folder, the path says more.
+  is_about_folder = @files.rules.is_release and not tree.is_gone(failure)
+  @unreadable = [
+    if is_about_folder { io.Error { ..failure, path: tree.label(tree.top_name) } } else { failure },
+  ]
   @is_swept = true
   @due.clear()
 }

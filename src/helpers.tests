@@ -39,4 +39,7 @@ pub fn times_of(path: Path) -> Times {
   Times { modified: metadata.modified, accessed: metadata.accessed }
 }
 
+// This is all that a folder keeps of its clamp, since a listing raises its access time.
+pub fn is_dated(path: Path) -> Bool { times_of(path).modified == FileTime.from_seconds(epoch) }
+
 pub fn is_clamped(path: Path) -> Bool { times_of(path) == at(epoch, epoch) }

@@ -1,5 +1,5 @@
 // Keeps track of which files are waiting to settle, and what became of the others. It uses no
-// ports.
+// ports. In a release, a folder is kept as a file is.
 import system { FileTime }
 import ./clamp { Outcome, Rules, Verdict }
 import ./times { Epoch }
@@ -14,11 +14,11 @@ pub data Done { file: Snapshot, verdict: Verdict }
 // file.
 fn Done.covers(self, current: Snapshot, epoch: Epoch) -> Bool {
   claim if result { current.id == @file.id and current.changed == @file.changed }
-  claim if result and @verdict is :clamped | :already_early { not current.times.are_late(epoch) }
+  claim if result and @verdict is :clamped | :already_early { current.is_early(epoch) }
 
   if @verdict is :unchanged { return false }
   has_to_be_early = @verdict is :clamped | :already_early
-  current.is_unchanged_since(@file) and not (has_to_be_early and current.times.are_late(epoch))
+  current.is_unchanged_since(@file) and not (has_to_be_early and current.is_late(epoch))
 }
 
 // The keys are paths relative to the top of the tree.
@@ -43,11 +43,11 @@ pub type Ledger {
   // A file is only skipped as unchanged, or as special, if it is.
   claim every name, done in @done {
     (done.verdict is not :unchanged or @existing.get(name) == done.file)
-      and (done.verdict is not :special or done.file.kind is not (:file | :link))
+      and (done.verdict is not :special or done.file.kind is not (:file | :link | :folder))
   }
   claim every method { @has_same_start(old self) }
   // The run never waits for a pipe, a socket or a device.
-  claim every _, wait in @waiting { wait.file.kind is :file | :link }
+  claim every _, wait in @waiting { wait.file.kind is :file | :link | :folder }
   // No file is counted twice.
   claim every name, _ in @waiting { not @done.has(name) }
   // Only the outcome of an attempt can give a file a wait that allows a clamp.
@@ -72,7 +72,7 @@ pub fn Ledger.new(rules: Rules, existing: Map<Text, Snapshot>) -> Ledger {
 
 pub fn Ledger.is_settled(self) -> Bool { @waiting.is_empty() }
 
-// Whether the name was last seen as a file or a link.
+// Whether the name was last seen as a file, a link or a folder.
 pub fn Ledger.has_file(self, name: Str) -> Bool {
   @waiting.has(name) or (@done.get(name) is some(done) and not done.file.is_special())
 }
@@ -160,7 +160,7 @@ pub spec fn Ledger.accounts_for(self, name: Str, file: Snapshot) -> Bool {
     file.id == done.file.id
       and file.kind == done.file.kind
       and file.changed == done.file.changed
-      and (done.verdict is not (:clamped | :already_early) or not file.times.are_late(@rules.epoch))
+      and (done.verdict is not (:clamped | :already_early) or file.is_early(@rules.epoch))
   } else {
     @waiting.has(name)
   }

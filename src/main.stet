@@ -150,7 +150,7 @@ claim before Follower.start(_, _) { exec.start never called }
 
 // Files are only clamped and listed below a folder that was found at one of those places.
 claim before clamp.attempt(top, _, _, _) { is_top(top) }
-claim before tree.list(top) { is_top(top) }
+claim before tree.list(top, _) { is_top(top) }
 claim before Root.open(root) { last Root.new returned root }
 
 spec fn is_top(folder: io.Folder) -> Bool {

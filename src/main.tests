@@ -6,7 +6,7 @@ import system { Disks, FakeEnv, FakeLog, FileTime }
 import tasks
 import unix { FakeTerminal, FakeWatch, Terminal }
 import ./helpers {
-  at, disk_with, epoch, is_clamped, set_times, start_writing, times_of, top, write,
+  at, disk_with, epoch, is_clamped, is_dated, set_times, start_writing, times_of, top, write,
 }
 import ./times { Times }
 
@@ -351,6 +351,59 @@ test "a signal or --max-wait ends a release's last wait" {
   start = Clock.monotonic()
   expect run("--release {words}") == 125 and end <= Clock.monotonic() - start < end + 0.2s
   expect is_clamped("out/old") and has_logged("still busy: log: it's open for writing")
+}
+
+test "a release clamps every folder in the tree, and none above it or behind a link" {
+  for name in ["empty", "lib/deep", "early"] { top().make_folders(name) }
+  set_times("early", at(5, 5))
+  file_details.make_symlink("../secrets", "out/link")
+  file_details.make_symlink("out", "result")
+  expect run(each("--release out", "--release result")) == 0
+  expect is_dated("out")
+    and is_dated("out/empty")
+    and is_dated("out/lib")
+    and is_dated("out/lib/deep")
+  expect times_of("out/early").modified.seconds == 5
+  expect not is_dated(".") and not is_dated("secrets") and not is_dated("result")
+  expect Log.lines == [
+    "timeclamp: 6 clamped, 1 skipped (1 already early, 0 unchanged, 0 special), 0 still busy, 0 failed",
+  ]
+}
+
+test "without --release, no folder is clamped or counted" {
+  code = run_beside("out make", () => {
+    top().make_folders("lib")
+    write("lib/a")
+  })
+
+  expect code == 0 and not is_dated("out") and not is_dated("out/lib") and has_logged("1 clamped")
+}
+
+test "a deep tree takes one quiet interval" {
+  top().make_folders("d/".repeat(20) + "d")
+  start = Clock.monotonic()
+  expect run("--release out") == 0 and Clock.monotonic() - start < 1.5s and has_logged("23 clamped")
+}
+
+test "a folder that can't be read counts once, as failed" {
+  top().make_folders("locked/below")
+  file_details.chmod("out/locked", 0)
+  expect run("--release out") == 125
+  expect Log.lines == [
+    "timeclamp: failed: \"locked\": access is denied",
+    "timeclamp: 2 clamped, 0 skipped (0 already early, 0 unchanged, 0 special), 0 still busy, 1 failed",
+  ]
+}
+
+test "messages call the tree's own folder ." {
+  expect run("--release --max-wait 0s out") == 125 and has_logged("still busy: .: it hasn't")
+
+  io.remove("out/old")
+  FileControl.set_times_in.answer_next(:failed(:denied))
+  expect run("--release out") == 125 and has_logged("failed: .: access is denied")
+
+  expect run_beside("--release out make", () => file_details.chmod("out", 0)) == 125
+  expect has_logged("failed: \".\": access is denied")
 }
 
 test "--release takes no value" { expect run("--release=yes out") == 2 }

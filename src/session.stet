@@ -165,8 +165,8 @@ pub spec fn is_last_listing_clean(start: Ledger) -> Bool {
   last tree.list returned listing
     and listing.unreadable.is_empty()
     and every name, file in listing.files {
-      not file.times.are_late(start.rules.epoch)
-        or file.kind is not (:file | :link)
+      file.is_early(start.rules.epoch)
+        or file.kind is not (:file | :link | :folder)
         or start.had(name, file)
     }
 }

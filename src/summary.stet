@@ -2,6 +2,7 @@
 import io
 import ./clamp { Problem, Verdict }
 import ./ledger { Ledger }
+import ./tree
 import ./waits { Wait }
 
 // The exit code for a failure of this tool's own, as in env and timeout.
@@ -26,7 +27,7 @@ pub fn exit_code(build_code: u8, files: Ledger, unreadable: [io.Error]) -> u8 {
 pub fn lines(files: Ledger, unreadable: [io.Error]) -> List<LogLine> {
   var report = List<LogLine>()
   for name in files.waiting.keys().sorted() {
-    report.push("still busy: {name}: {describe_wait(files.waiting[name])}")
+    report.push("still busy: {tree.label(name)}: {describe_wait(files.waiting[name])}")
   }
 
   failures = files.done.filter_map((name, done) => {
@@ -34,7 +35,7 @@ pub fn lines(files: Ledger, unreadable: [io.Error]) -> List<LogLine> {
   })
 
   for (name, problem) in failures.sorted_by(failure => failure.0[..]) {
-    report.push("failed: {name}: {describe_problem(problem)}")
+    report.push("failed: {tree.label(name)}: {describe_problem(problem)}")
   }
 
   for failure in unreadable { report.push("failed: {failure}") }
@@ -47,7 +48,8 @@ pub fn lines(files: Ledger, unreadable: [io.Error]) -> List<LogLine> {
 pub fn holdup(files: Ledger) -> LogLine? {
   names = files.waiting.keys()
   name = try (names.first_where(name => files.waiting[name].writer is :open) else names.first())
-  "waiting for {names.size} to settle, such as {name}: {describe_wait(files.waiting[name])}"
+  reason = describe_wait(files.waiting[name])
+  "waiting for {names.size} to settle, such as {tree.label(name)}: {reason}"
 }
 
 fn totals(files: Ledger, failed: Int) -> LogLine {

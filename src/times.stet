@@ -6,7 +6,9 @@ pub type Epoch = Int where it >= 0
 
 pub data Times { modified: FileTime, accessed: FileTime }
 
-fn is_late(time: FileTime, epoch: Epoch) -> Bool {
+pub fn is_late(time: FileTime, epoch: Epoch) -> Bool {
+  claim result == not is_at_or_before(time, epoch)
+
   time.seconds > epoch or (time.seconds == epoch and time.subsecond_nanos > 0)
 }
 

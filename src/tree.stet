@@ -4,19 +4,27 @@ import file_trees
 import io
 import system { FileKind, FileTime }
 import unix
-import ./times { Times }
+import ./times { Epoch, Times }
+
+// The relative path of the tree's own folder, as the watch and `io.Folder` spell it.
+pub const top_name = ""
+
+// What messages call the entry at a relative path.
+pub fn label(name: Str) -> Text {
+  if name == top_name { "." } else { name }
+}
 
 pub data FileId { device: Int, inode: Int }
 
-// What one look at a file saw. The kernel sets `changed` (the ctime) at every change, and no
-// program can put it back, so it shows a change that the watch missed.
+// What one look at a file or a folder saw. The kernel sets `changed` (the ctime) at every change,
+// and no program can put it back, so it shows a change that the watch missed.
 pub data Snapshot { id: FileId, kind: FileKind, size: Int, changed: FileTime, times: Times }
 
-// A folder's times are never clamped, so it has no Snapshot.
-fn snapshot_of(metadata: unix.Metadata) -> Snapshot? {
-  claim if result is some(file) { file.describes(metadata) } else { metadata.kind is :folder }
+fn snapshot_of(metadata: unix.Metadata, with_folders: Bool) -> Snapshot? {
+  claim if result is some(file) { file.describes(metadata) }
+  claim (result is none) == (metadata.kind is :folder and not with_folders)
 
-  if metadata.kind is :folder { return none }
+  if metadata.kind is :folder and not with_folders { return none }
   Snapshot {
     id: FileId { device: metadata.device, inode: metadata.inode },
     kind: metadata.kind,
@@ -27,7 +35,23 @@ fn snapshot_of(metadata: unix.Metadata) -> Snapshot? {
 }
 
 // It's a pipe, a socket or a device, whose times are never clamped.
-pub fn Snapshot.is_special(self) -> Bool { @kind is not (:file | :link) }
+pub fn Snapshot.is_special(self) -> Bool { @kind is not (:file | :link | :folder) }
+
+// Only a file's or a link's access time counts. A folder's is raised by every listing.
+pub fn Snapshot.is_late(self, epoch: Epoch) -> Bool {
+  claim result == not @is_early(epoch)
+
+  if @kind is :file | :link {
+    @times.are_late(epoch)
+  } else {
+    times.is_late(@times.modified, epoch)
+  }
+}
+
+pub spec fn Snapshot.is_early(self, epoch: Int) -> Bool {
+  times.is_at_or_before(@times.modified, epoch)
+    and (@kind is not (:file | :link) or times.is_at_or_before(@times.accessed, epoch))
+}
 
 // Reading a file may move its access time, but that isn't a change.
 pub fn Snapshot.is_unchanged_since(self, earlier: Snapshot) -> Bool {
@@ -42,8 +66,9 @@ pub fn Snapshot.is_unchanged_since(self, earlier: Snapshot) -> Bool {
 // been replaced by a file or a link.
 pub fn is_gone(failure: io.Error) -> Bool { failure.reason is :missing | :not_folder | :link }
 
-// Returns none if `name` is gone or is a folder. A link is described itself.
-pub fn look(folder: io.Folder, name: Str) -> Snapshot? {
+// Returns none if `name` is gone, or is a folder and those are left out. A link is described
+// itself.
+pub fn look(folder: io.Folder, name: Str, with_folders: Bool = false) -> Snapshot? {
   // It's what the system has just said of that name.
   claim before file_details.metadata_in(parent, path) { identical(parent, folder) and path == name }
   claim if succeeds and result is some(file) {
@@ -55,37 +80,48 @@ pub fn look(folder: io.Folder, name: Str) -> Snapshot? {
     fail e
   }
 
-  snapshot_of(try metadata)
+  snapshot_of(try metadata, with_folders)
 }
 
 // All that's below a folder, by relative path. `unreadable` has what couldn't be looked at.
 pub data Listing { files: Map<Text, Snapshot> = Map(), unreadable: List<io.Error> = [] }
 
-pub fn list(top: io.Folder) -> Listing {
+// `with_folders` adds the folders that can be read, including `top` itself.
+pub fn list(top: io.Folder, with_folders: Bool = false) -> Listing {
   claim before file_trees.walk_in(start, _) { identical(start, top) }
 
   // The only trouble that it passes over is a name that's gone.
   claim if succeeds and result.unreadable.is_empty() {
-    every Listing.add(_, _) failed failure { failure.reason is :missing | :not_folder | :link }
+    every Listing.add(_, _, _) failed failure { failure.reason is :missing | :not_folder | :link }
   }
 
   var listing = Listing {}
   file_trees.walk_in(top, entry => {
-    listing.add(entry) catch e {
+    listing.add(entry, with_folders) catch e {
       if not is_gone(e) { listing.unreadable.push(e) }
     }
 
     :enter
   })
 
+  if with_folders {
+    listing.files[top_name] =
+      look(top, top_name, with_folders) else fail top.error(top_name, :missing)
+  }
+
   listing
 }
 
-fn Listing.add(edit self, entry: file_trees.WalkEntry) {
-  if entry.event is :failed(reason) { fail file_trees.error_at(entry, reason) }
+fn Listing.add(edit self, entry: file_trees.WalkEntry, with_folders: Bool) {
+  if entry.event is :failed(reason) {
+    // A folder is found before it's read, and mustn't count twice.
+    _ = @files.swap_remove(system.decode_file_name(entry.relative_path))
+    fail file_trees.error_at(entry, reason)
+  }
+
   if entry.event is :found(_)
       and file_trees.metadata_of(entry) is some(metadata)
-      and snapshot_of(metadata) is some(file) {
+      and snapshot_of(metadata, with_folders) is some(file) {
     @files[system.decode_file_name(entry.relative_path)] = file
   }
 }

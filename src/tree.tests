@@ -33,6 +33,16 @@ test "a folder that can't be read is reported, and the rest is listed" {
   expect look(top(), "lib/b") fails io.Error { reason: :denied, .. }
 }
 
+test "with folders, a listing has the top and each that can be read, and none behind a link" {
+  for name in ["empty", "locked"] { top().make_folders(name) }
+  file_details.chmod("out/locked", 0)
+  file_details.make_symlink("..", "out/link")
+  listing = list(top(), with_folders: true)
+  expect listing.files.keys().sorted() == ["", "a", "empty", "lib", "lib/b", "link"]
+  expect listing.unreadable.map(failure => failure.path) == ["locked"]
+  expect listing.files[top_name] == look(top(), top_name, with_folders: true)
+}
+
 test "a rewrite is a change, even if it puts the size and the times back" {
   set_times("a", at(5, 5))
   first = snapshot("a")
