@@ -97,8 +97,8 @@ pub fn Follower.wait(edit self) -> List<Change> {
 
 // Takes note of the changes, and clamps some of the files that are due.
 pub fn Follower.advance(edit self, changes: [Change]) {
-  // A write, or a writer's close, ends the wait that the file had. That wait is neither used for
-  // an attempt nor kept for a later one.
+  // A write, or a writer's close, ends the wait that the file had. So does a change to a folder's
+  // entries. That wait is neither used for an attempt nor kept for a later one.
   claim before clamp.attempt(_, name, wait, _) {
     is_new(name, wait) or outlasts(old @files, changes, name, wait)
   }
@@ -195,7 +195,8 @@ fn Follower.note(edit self, top: io.Folder, changes: [Change]) {
   claim if @is_swept { old @is_swept and @files.keeps_track_of(old @files) }
 
   @touch_reported(changes)
-  written = changed_files(changes)
+  with_folders = @files.rules.is_release
+  written = changed_files(changes, with_folders)
   var written_ids = Set<FileId>()
   for name, was_written in written {
     invariant every other, wait in @files.waiting {
@@ -206,7 +207,7 @@ fn Follower.note(edit self, top: io.Folder, changes: [Change]) {
 
     invariant if @is_swept { old @is_swept and @files.keeps_track_of(old @files) }
 
-    found = tree.look(top, name) catch _ {
+    found = tree.look(top, name, with_folders) catch _ {
       @forget(name)  // The next sweep finds it or reports it.
       continue
     }
@@ -257,16 +258,26 @@ fn Follower.forget(edit self, name: Str) {
 }
 
 // The files that the changes name, and whether each was written. Any other change has to show in
-// the file's metadata, because this tool's own clamps are reported too.
-fn changed_files(changes: [Change]) -> Map<Text, Bool> {
+// the file's metadata, because this tool's own clamps are reported too. A folder is written when an
+// entry is added, removed or renamed.
+fn changed_files(changes: [Change], with_folders: Bool) -> Map<Text, Bool> {
   claim every name: Text {
     if reports_write(changes, name) { result.get(name) == true }
   }
 
+  claim every name: Text {
+    if with_folders and reports_entry_change(changes, name) { result.get(name) == true }
+  }
+
   var names = Map<Text, Bool>()
   for change in changes {
-    if change.is_folder or change.name.is_empty() { continue }
-    edit was_written = names.get_or_insert(system.decode_file_name(change.name), false)
+    if (change.is_folder or change.name.is_empty()) and not with_folders { continue }
+    name = system.decode_file_name(change.name)
+    if with_folders and change.kind is :created | :removed | :moved_away | :moved_here {
+      names[tree.parent(name)] = true
+    }
+
+    edit was_written = names.get_or_insert(name, false)
     if change.kind is :written | :closed_after_write { was_written = true }
   }
 
@@ -300,7 +311,16 @@ fn Follower.clamp_due(edit self, top: io.Folder) {
 
 // The file had this wait in `earlier`, and none of the changes is a write to it.
 spec fn outlasts(earlier: Ledger, changes: [Change], name: Str, wait: Wait) -> Bool {
-  earlier.waiting.get(name) == wait and not reports_write(changes, name)
+  earlier.waiting.get(name) == wait
+    and not reports_write(changes, name)
+    and not (earlier.rules.is_release and reports_entry_change(changes, name))
+}
+
+spec fn reports_entry_change(changes: [Change], folder: Str) -> Bool {
+  any change in changes {
+    change.kind is :created | :removed | :moved_away | :moved_here
+      and tree.parent(system.decode_file_name(change.name)) == folder
+  }
 }
 
 spec fn reports_write(changes: [Change], name: Str) -> Bool {

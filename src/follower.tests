@@ -3,7 +3,9 @@ import sim
 import system { Disks, FakeLog }
 import unix { FakeWatch }
 import ./clamp { Verdict }
-import ./helpers { at, disk_with, epoch, is_clamped, set_times, start_writing, top, write }
+import ./helpers {
+  at, disk_with, epoch, is_clamped, is_dated, set_times, start_writing, top, write,
+}
 
 with Fs, Disk, Disks, FileInfo, FileControl = disk_with(["out/old", "secrets/key"]),
   Watch = FakeWatch.new(),
@@ -341,4 +343,78 @@ test "so do the files of a folder that's made, moved in or renamed" {
 
   follower.run_for(3s)
   expect is_clamped("out/lib/key") and not is_clamped("out/old")
+}
+
+// A release's follower, as its last wait begins. The tree has `lib/a` and `lib/sub`.
+fn start_release() -> Follower {
+  top().make_folders("lib/sub")
+  write("lib/a")
+  var follower = Follower.start("out", Rules { epoch, quiet: 2s, is_release: true })
+  follower.sweep()
+  follower
+}
+
+type FolderEdit = add | add_and_remove | add_folder | remove | rename | move_in | move_out | chmod
+
+// Changes the folder, whose entry `entry` is a file.
+fn apply_to_folder(change: FolderEdit, folder: Str, entry: Str) {
+  here = io.Folder.open_to_edit(".")
+  match change {
+    :add => here.save("{folder}/new", "text")
+    :add_and_remove => {
+      here.save("{folder}/new", "text")
+      here.remove("{folder}/new")
+    }
+    :add_folder => here.make_folders("{folder}/new")
+    :remove => here.remove("{folder}/{entry}")
+    :rename => here.rename("{folder}/{entry}", "{folder}/new")
+    :move_in => here.rename("secrets/key", "{folder}/new")
+    :move_out => here.rename("{folder}/{entry}", "secrets/new")
+    :chmod => file_details.set_metadata(here, folder, mode: 0o700)
+  }
+}
+
+test "each kind of change starts a folder's interval again" {
+  (folder, entry) = each(("out", "old"), ("out/lib", "a"))
+  var follower = start_release()
+  follower.run_for(1.9s)
+  apply_to_folder(each(FolderEdit.all), folder, entry)
+  follower.run_for(1.9s)
+  expect not is_dated(system.any_path(folder)) and is_dated("out/lib/sub")
+  follower.run_for(0.4s)
+  expect is_dated(system.any_path(folder))
+}
+
+test "the watch alone shows that a folder has changed since its clamp" {
+  (folder, entry) = each(("out", "old"), ("out/lib", "a"))
+  var follower = start_release()
+  follower.run_for(3s)
+  expect follower.files.is_settled()
+
+  apply_to_folder(each(FolderEdit.all), folder, entry)
+  follower.advance(follower.wait())
+  expect not follower.files.is_settled()
+  follower.run_for(2.3s)
+  expect is_dated(system.any_path(folder))
+  expect follower.verdict(tree.top_name) == :clamped and follower.verdict("lib") == :clamped
+}
+
+test "a folder's interval starts again even if its times don't show the new entry" {
+  var follower = start_release()
+  follower.run_for(1.9s)
+  follower.advance([Change { id: 1, kind: :removed, name: copy "lib/brief".bytes }])
+  follower.run_for(1.9s)
+  expect not is_dated("out/lib") and is_dated("out")
+}
+
+test "a busy file doesn't hold up its folder" {
+  var follower = start_release()
+  _writer = start_writing("old")
+  for _ in 0..5 {
+    write("lib/a")
+    follower.run_for(0.5s)
+  }
+
+  expect is_dated("out") and is_dated("out/lib")
+  expect follower.files.waiting.keys().sorted() == ["lib/a", "old"]
 }

@@ -379,6 +379,20 @@ test "without --release, no folder is clamped or counted" {
   expect code == 0 and not is_dated("out") and not is_dated("out/lib") and has_logged("1 clamped")
 }
 
+test "a folder that changes as the release ends is clamped again" {
+  (code, was_running) = tasks.all(
+    () => run("--release out"),
+    () => {
+      pause(1s + 5ms * each(0..50))
+      write("lock")
+      top().remove("lock", durable: false)
+      Log.lines.is_empty()
+    },
+  )
+
+  expect code == 0 and is_dated("out") == was_running
+}
+
 test "a deep tree takes one quiet interval" {
   top().make_folders("d/".repeat(20) + "d")
   start = Clock.monotonic()

@@ -14,6 +14,13 @@ pub fn label(name: Str) -> Text {
   if name == top_name { "." } else { name }
 }
 
+// The folder that holds the entry at a relative path.
+pub fn parent(name: Str) -> Text {
+  if name.cut_last('/') is (folder, some(_)) { folder } else { top_name }
+}
+
+expect parent("a") == top_name and parent("a/b/c") == "a/b"
+
 pub data FileId { device: Int, inode: Int }
 
 // What one look at a file or a folder saw. The kernel sets `changed` (the ctime) at every change,
