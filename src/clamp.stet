@@ -19,7 +19,7 @@ pub data Rules {
 }
 
 // Why a settled file that needs a clamp didn't get one.
-pub type Problem = writers_unknown | own_output | not_kept | refused(FsError)
+pub type Problem = writers_unknown | own_output | late_special | not_kept | refused(FsError)
 
 pub type Verdict =
   | clamped
@@ -30,17 +30,28 @@ pub type Verdict =
 
 pub type Outcome = gone | waiting(Wait) | settled(Snapshot, Verdict)
 
-// An attempt never skips a file as unchanged, and only as special if it is.
-pub spec fn Outcome.is_justified(self) -> Bool {
+// An attempt never skips a file as unchanged, and only as special if it may.
+pub spec fn Outcome.is_justified(self, rules: Rules) -> Bool {
   if self is :settled(file, verdict) {
-    verdict is not :unchanged
-      and (verdict is not :special or file.kind is not (:file | :link | :folder))
+    verdict is not :unchanged and (verdict is not :special or rules.may_skip_as_special(file))
   }
+}
+
+pub spec fn Rules.may_skip_as_special(self, file: Snapshot) -> Bool {
+  file.kind is not (:file | :link | :folder) and (not @is_release or file.is_early(@epoch))
+}
+
+// A pipe, a socket or a device is never touched, so it spoils a release if it's late, or if the
+// summary is going to make it late.
+pub fn Rules.judge_special(self, file: Snapshot) -> Verdict {
+  if not @is_release { return :special }
+  if file.is_late(@epoch) { return :failed(:late_special) }
+  if file.id == @own_log { :failed(:own_output) } else { :special }
 }
 
 // Clamps the file at the relative path `name` if it may, and says what became of it.
 pub fn attempt(top: io.Folder, name: Str, wait: Wait, rules: Rules) -> Outcome {
-  claim result.is_justified()
+  claim result.is_justified(rules)
 
   // It only gets to a file from `top`, by a call that follows no link.
   claim never uses files except [
@@ -139,13 +150,13 @@ fn attempt_in(folder: io.Folder, name: Str, wait: Wait, rules: Rules) -> Outcome
     file.is_early(rules.epoch) and last tree.look(_, name) returned some(file)
   }
 
-  claim if succeeds { result.is_justified() }
+  claim if succeeds { result.is_justified(rules) }
 
   // The clock is read before the look, so that the two looks span the whole interval.
   if not wait.is_over(Clock.monotonic(), rules.quiet) { return :waiting(wait) }
   file = tree.look(folder, name, with_folders: rules.is_release) else return :gone
   if not file.is_unchanged_since(wait.file) { return wait_again(file) }
-  if file.is_special() { return :settled(file, :special) }
+  if file.is_special() { return :settled(file, rules.judge_special(file)) }
   if rules.own_outputs.has(file.id) { return :settled(file, :failed(:own_output)) }
 
   writer = if file.kind is :link | :folder { Writer.closed } else { find_writer(folder, name) }

@@ -219,9 +219,10 @@ fn Follower.note(edit self, top: io.Folder, changes: [Change]) {
       } else {
         @files.observe(name, file, Clock.monotonic())
       }
-    } else if @files.has_file(name) {
-      // A pipe, or a file that came and went unseen, calls for no sweep. Otherwise a daemon's could
-      // prolong the run.
+    } else if @files.has_file(name)
+        or (found is some(pipe) and @files.has_turned_late(name, pipe)) {
+      // Any other pipe, or a file that came and went unseen, calls for no sweep. Otherwise a
+      // daemon's could prolong the run.
       @forget(name)
     }
   }

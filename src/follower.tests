@@ -418,3 +418,19 @@ test "a busy file doesn't hold up its folder" {
   expect is_dated("out") and is_dated("out/lib")
   expect follower.files.waiting.keys().sorted() == ["lib/a", "old"]
 }
+
+test "an early pipe that turns late after a sweep calls for one more, and only one" {
+  file_details.make_pipe("out/pipe", 0o600)
+  set_times("pipe", at(5, 5))
+  var follower = start_release()
+  follower.run_for(3s)
+
+  for seconds in [1, 2] {
+    follower.sweep()
+    set_times("pipe", at(epoch + seconds, 5))
+    follower.advance(follower.wait())
+    expect follower.is_swept == (seconds == 2) and follower.files.is_settled()
+  }
+
+  expect follower.verdict("pipe") == :failed(:late_special)
+}

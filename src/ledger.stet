@@ -40,10 +40,11 @@ pub type Ledger {
       and not @waiting.has(name)
       and (not @done.has(name) or @done.get(name) == Done { file, verdict: :unchanged })
   }
-  // A file is only skipped as unchanged, or as special, if it is.
+  // A file is only skipped as unchanged, or as special, if it is. In a release, a special one is
+  // early.
   claim every name, done in @done {
     (done.verdict is not :unchanged or @existing.get(name) == done.file)
-      and (done.verdict is not :special or done.file.kind is not (:file | :link | :folder))
+      and (done.verdict is not :special or @rules.may_skip_as_special(done.file))
   }
   claim every method { @has_same_start(old self) }
   // The run never waits for a pipe, a socket or a device.
@@ -75,6 +76,11 @@ pub fn Ledger.is_settled(self) -> Bool { @waiting.is_empty() }
 // Whether the name was last seen as a file, a link or a folder.
 pub fn Ledger.has_file(self, name: Str) -> Bool {
   @waiting.has(name) or (@done.get(name) is some(done) and not done.file.is_special())
+}
+
+// Whether the name was skipped as special, but would fail now that it looks like `file`.
+pub fn Ledger.has_turned_late(self, name: Str, file: Snapshot) -> Bool {
+  @done.get(name)?.verdict == :special and @rules.judge_special(file) is :failed(_)
 }
 
 // The files that are ready for an attempt.
@@ -134,7 +140,7 @@ pub fn Ledger.forget_failures(edit self) {
 }
 
 pub fn Ledger.record(edit self, name: Str, outcome: Outcome) {
-  proved require outcome.is_justified()
+  proved require outcome.is_justified(@rules)
 
   _ = @waiting.swap_remove(name)
   _ = @done.swap_remove(name)
@@ -143,7 +149,7 @@ pub fn Ledger.record(edit self, name: Str, outcome: Outcome) {
     :gone => {}
     :waiting(wait) if wait.file.is_special() => @done[name] = Done {
       file: wait.file,
-      verdict: :special,
+      verdict: @rules.judge_special(wait.file),
     }
     :waiting(wait) => @waiting[name] = wait
     :settled(file, verdict) => {
@@ -160,6 +166,7 @@ pub spec fn Ledger.accounts_for(self, name: Str, file: Snapshot) -> Bool {
     file.id == done.file.id
       and file.kind == done.file.kind
       and file.changed == done.file.changed
+      and file.times.modified == done.file.times.modified
       and (done.verdict is not (:clamped | :already_early) or file.is_early(@rules.epoch))
   } else {
     @waiting.has(name)

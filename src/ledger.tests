@@ -81,3 +81,11 @@ test "a listing adds the files that are new, and drops those that are gone" {
   ledger.observe_all(Map.of_pairs([("c", written(2))]), time(2))
   expect ledger.waiting.keys() == ["c"] and ledger.done.is_empty()
 }
+
+test "an early pipe that the summary will go to spoils a release" {
+  pipe = Snapshot { ..clamped(), kind: :pipe }
+  is_release = each(true, false)
+  var ledger = Ledger.new(Rules { ..rules, is_release, own_log: pipe.id }, Map())
+  ledger.observe("log", pipe, time(1))
+  expect ledger.done["log"].verdict == if is_release { :failed(:own_output) } else { :special }
+}

@@ -409,6 +409,32 @@ test "a folder that can't be read counts once, as failed" {
   ]
 }
 
+test "a release fails for a pipe with a late modification time, and never touches one" {
+  for name in ["late", "early"] { file_details.make_pipe("out/{name}", 0o600) }
+  set_times("late", at(epoch + 1, 5))
+  set_times("early", at(epoch, epoch + 1))
+  expect run("--release out") == 125
+  expect times_of("out/late") == at(epoch + 1, 5) and times_of("out/early") == at(epoch, epoch + 1)
+  expect Log.lines == [
+    "timeclamp: failed: late: it's late, and a pipe, a socket or a device is never clamped",
+    "timeclamp: 2 clamped, 1 skipped (0 already early, 0 unchanged, 1 special), 0 still busy, 1 failed",
+  ]
+}
+
+test "a named pipe that's always in use doesn't hold up a release" {
+  file_details.make_pipe("out/pipe", 0o600)
+  code = run_beside("--release out", () => {
+    for tick in 1..100 {
+      set_times("pipe", at(epoch + tick, epoch + tick))
+      pause(10ms)
+    }
+
+    expect has_logged("1 failed")
+  })
+
+  expect code == 125
+}
+
 test "messages call the tree's own folder ." {
   expect run("--release --max-wait 0s out") == 125 and has_logged("still busy: .: it hasn't")
 
