@@ -446,6 +446,16 @@ test "messages call the tree's own folder ." {
   expect has_logged("failed: \".\": access is denied")
 }
 
+test "whichever file call fails, a release only succeeds if the whole tree is early" {
+  Fs.files["out/lib/b"] = []
+  Fs.failing_calls = [each(0..250)]
+  code = run("--release out")
+  Fs.failing_calls = []
+  is_early =
+    is_clamped("out/old") and is_clamped("out/lib/b") and is_dated("out/lib") and is_dated("out")
+  expect code == 125 or (code == 0 and is_early)
+}
+
 test "--release takes no value" { expect run("--release=yes out") == 2 }
 
 // The model. Several writers work on three names, and the files are checked between their steps.
@@ -476,12 +486,23 @@ table Pause | tenths: Int {
 
 // `times` are those that the build left at `changed_at`.
 type Output { times: Times, changed_at: MonotonicTime, writer: io.File? = none }
-type Model { outputs: Map<Text, Output> = Map() }
+
+type Model {
+  is_release: Bool,
+  outputs: Map<Text, Output> = Map(),
+  // When an entry was last added, removed or renamed.
+  folder_changed_at: MonotonicTime,
+}
 
 fn Model.note_change(edit self, name: Str) {
   output = Output { times: times_of("out/{name}"), changed_at: Clock.monotonic() }
   var writer: io.File? = none
-  if @outputs.swap_remove(name) is some(earlier) { writer = take earlier.writer }
+  if @outputs.swap_remove(name) is some(earlier) {
+    writer = take earlier.writer
+  } else {
+    @folder_changed_at = Clock.monotonic()
+  }
+
   @outputs[name] = Output { ..output, writer }
 }
 
@@ -514,10 +535,11 @@ fn Model.apply(edit self, step: Step) {
       top().rename(from.name, to.name, durable: false)
       @outputs[to.name] = output
       @note_change(to.name)
+      @folder_changed_at = Clock.monotonic()
     }
     :remove(file) => {
       top().remove(file.name, durable: false)
-      _ = @outputs.swap_remove(file.name)
+      if @outputs.swap_remove(file.name) is not none { @folder_changed_at = Clock.monotonic() }
     }
     :pause(length) => for _ in 0..length.tenths {
       pause(100ms)
@@ -535,6 +557,13 @@ fn lowered(times: Times) -> Times {
 
 // The quiet interval is one second, and the tool gets a fifth of a second more to act.
 fn Model.check(self) {
+  folder_quiet_for = Clock.monotonic() - @folder_changed_at
+  if not @is_release or folder_quiet_for < 1s {
+    expect not is_dated("out")
+  } else if folder_quiet_for > 1.2s {
+    expect is_dated("out")
+  }
+
   for name, output in @outputs {
     quiet_for = Clock.monotonic() - output.changed_at
     if output.writer is not none or quiet_for < 1s {
@@ -545,28 +574,34 @@ fn Model.check(self) {
   }
 }
 
-fn check_against_model(steps: [Step]) {
-  var model = Model {}
+fn check_against_model(steps: [Step], is_release: Bool) {
+  var model = Model { is_release, folder_changed_at: Clock.monotonic() }
   (_, code) = tasks.all(
     () => {
+      // A release is in its last wait throughout, which this writer keeps going.
+      _writer = if is_release { start_writing("old") } else { none }
       pause(1s)
       for step in steps { model.apply(step) }
 
-      Signals.after(0s, :int)
+      if not is_release { Signals.after(0s, :int) }
       model.apply(:pause(:long))
       for file in Name.all { model.apply(:close(file)) }
     },
-    () => run("out"),
+    () => run(if is_release { "--release out" } else { "out" }),
   )
 
-  expect code == 0 and not is_clamped("out/old")
+  expect code == 0 and is_clamped("out/old") == is_release and is_dated("out") == is_release
   for name, output in model.outputs { expect times_of("out/{name}") == lowered(output.times) }
 }
 
-test "matches a simple model" (steps: List<Step>) { check_against_model(steps) }
+test "matches a simple model" (steps: List<Step>) { check_against_model(steps, is_release: false) }
+
+test "a release matches that model too" (steps: List<Step>) {
+  check_against_model(steps, is_release: true)
+}
 
 test "a writer closes its file just as the quiet interval ends" {
-  check_against_model([:open(:b), :pause(:brief), :pause(:almost), :close(:b)])
+  check_against_model([:open(:b), :pause(:brief), :pause(:almost), :close(:b)], each(false, true))
 }
 
 // A second model, of folders. The tree is `work/out`, and `outside` has the same names, so that a
@@ -618,11 +653,14 @@ test "whatever becomes of the folders, the tree's files are clamped and no other
   steps: FolderSteps,
   is_broken: Bool,
   can_watch: Bool,
+  is_release: Bool,
 ) {
   for name in outputs { Fs.files["outside/{name}"] = [] }
   if not can_watch { Fs.max_watches = 0 }
   here = io.Folder.open_to_edit(".")
-  untouched = outputs.map(name => tree.look(here, "outside/{name}"))
+  outside = (outputs + Level.all.map(level => "{level.path}")).map(name => "outside/{name}")
+  untouched = outside.map(name => tree.look(here, name, with_folders: true))
+  option = if is_release { "--release" } else { "" }
 
   var depth = 0
   (_, code) = tasks.all(
@@ -630,11 +668,21 @@ test "whatever becomes of the folders, the tree's files are clamped and no other
       pause(1s)
       for step in steps { apply_to_folders(step, edit depth) }
     },
-    () => run(if is_broken { "work/out make broken" } else { "work/out make" }),
+    () => run("{option} work/out make {if is_broken { "broken" } else { "" }}"),
   )
 
-  expect outputs.map(name => tree.look(here, "outside/{name}")) == untouched
+  expect outside.map(name => tree.look(here, name, with_folders: true)) == untouched
   expect code == if is_broken { 3 } else if depth >= 2 { 0 } else { 125 }
-  if depth >= 2 { expect is_clamped("work/out/a") }
-  if depth == 3 { expect is_clamped("work/out/lib/b") }
+  if is_release and is_broken {
+    expect FileControl.set_times_in never called
+  } else {
+    if depth >= 1 { expect not is_dated("work") }
+    if depth >= 2 {
+      expect is_clamped("work/out/a") and is_dated("work/out") == is_release
+    }
+
+    if depth == 3 {
+      expect is_clamped("work/out/lib/b") and is_dated("work/out/lib") == is_release
+    }
+  }
 }
