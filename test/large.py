@@ -1,5 +1,6 @@
 #!/usr/bin/env python3
-"""Runs the built program on a large build with several writers at once, and on a mapped file."""
+"""Runs the built program on a large build with several writers at once, and on a mapped file.
+Then it releases that tree, with a deep one added."""
 import mmap
 import os
 import subprocess
@@ -9,6 +10,8 @@ import time
 EPOCH = 1_000_000_000
 WRITERS = 4
 FILES_EACH = 12_500  # Together they overflow the kernel's usual queue of 16,384 events.
+
+DEPTH = 500
 
 
 def write_files(writer):
@@ -53,9 +56,25 @@ def check():
     assert f" {len(stats)} clamped, 0 skipped" in run.stderr, run.stderr
 
 
+def check_release():
+    """An earlier epoch makes every file late again. A quiet interval for each level would time out."""
+    os.makedirs("out/" + "d/" * DEPTH)
+    options = ["--release", "--epoch", str(EPOCH - 1), "--quiet", "1s", "--max-wait", "2m"]
+    run = subprocess.run([os.environ["PROGRAM"], *options, "out"], capture_output=True, text=True)
+    assert run.returncode == 0, run.stderr
+
+    walk = list(os.walk("out"))
+    folders = [os.stat(folder) for folder, _, _ in walk]
+    files = [os.stat(f"{folder}/{name}") for folder, _, names in walk for name in names]
+    assert all(stat.st_mtime_ns == (EPOCH - 1) * 10**9 for stat in folders + files)
+    assert all(stat.st_atime_ns == (EPOCH - 1) * 10**9 for stat in files)
+    assert f" {len(folders + files)} clamped, 0 skipped" in run.stderr, run.stderr
+
+
 match sys.argv[1:]:
     case []:
         check()
+        check_release()
     case ["build"]:
         build()
     case [writer]:
