@@ -62,6 +62,12 @@ pub fn attempt(top: io.Folder, name: Str, wait: Wait, rules: Rules) -> Outcome {
   ]
   claim before io.Folder.with_parent(start, path, _) { identical(start, top) and path == name }
 
+  // The tree's own folder has no parent in the tree, so it's clamped by its own handle.
+  claim name == tree.top_name or io.Folder.with_parent called
+  claim before attempt_in(folder, base, _, _) {
+    name != tree.top_name or (identical(folder, top) and base == name)
+  }
+
   // The wait and the rules are passed on as they came, and a new wait comes back as it was made.
   claim before attempt_in(_, _, its_wait, its_rules) { its_wait == wait and its_rules == rules }
   claim if result is :waiting(_) { last attempt_in returned outcome and outcome == result }

@@ -345,7 +345,9 @@ pub spec fn has_listed_since_last_attempt() -> Bool {
 
 // The last listing was complete, and the ledger accounts for all of it.
 pub spec fn agrees_with_last_listing(files: Ledger) -> Bool {
-  last tree.list returned listing
+  last tree.list(_, with_folders) returned listing
+    and with_folders == files.rules.is_release
     and listing.unreadable.is_empty()
+    and (not with_folders or listing.files.has(tree.top_name))
     and every name, file in listing.files { files.accounts_for(name, file) }
 }

@@ -40,6 +40,8 @@ pub type Ledger {
       and not @waiting.has(name)
       and (not @done.has(name) or @done.get(name) == Done { file, verdict: :unchanged })
   }
+  // Nothing counts as old in a release.
+  claim not @rules.is_release or @existing.is_empty()
   // A file is only skipped as unchanged, or as special, if it is. In a release, a special one is
   // early.
   claim every name, done in @done {
@@ -60,6 +62,8 @@ pub type Ledger {
 
 // `existing` has the files that were there before the run.
 pub fn Ledger.new(rules: Rules, existing: Map<Text, Snapshot>) -> Ledger {
+  proved require not rules.is_release or existing.is_empty()
+
   var done = Map<Text, Done>(), untouched = Map<Text, Snapshot>()
   for name, file in existing {
     // The summary will change the log after the last look at it, so that always counts as new.

@@ -66,7 +66,7 @@ fn main() -> u8 {
   claim if result == 0 {
     cli.report called
       or (last cli.read<Options> returned options and options.command.is_empty())
-      or (last Children<()>.next returned some(:exited(_, ended)) and ended.status is :exited(0))
+      or has_build_succeeded()
   }
 
   // A success follows a listing of the whole tree, which came after the build's end and the last
@@ -79,6 +79,13 @@ fn main() -> u8 {
           and started.files.rules.epoch == epoch
           and session.is_last_listing_clean(started.files)
       }
+  }
+
+  // In a release, that listing had the folders too, and nothing in it was late.
+  claim if result == 0 and cli.report never called {
+    last cli.read<Options> returned options
+      and last choose_epoch returned epoch
+      and (not options.release or session.is_last_listing_early(epoch))
   }
 
   // The code that's worked out at the end is the one that's returned.
@@ -155,6 +162,21 @@ claim before Root.open(root) { last Root.new returned root }
 
 spec fn is_top(folder: io.Folder) -> Bool {
   any Root.open(_) returned top { identical(top, folder) }
+}
+
+// Until a release's build has exited with 0, nothing is clamped. Nor is the tree listed or watched,
+// which would raise its folders' access times.
+claim before clamp.attempt(_, _, _, _) { is_past_any_release_build() }
+claim before tree.list(_, _) { is_past_any_release_build() }
+claim before file_watch.watch_tree(_, _) { is_past_any_release_build() }
+
+spec fn is_past_any_release_build() -> Bool {
+  last cli.read<Options> returned options
+    and (not options.release or options.command.is_empty() or has_build_succeeded())
+}
+
+spec fn has_build_succeeded() -> Bool {
+  last Children<()>.next returned some(:exited(_, ended)) and ended.status is :exited(0)
 }
 
 // The claims of `clamp.attempt_in` cover every wait that says a file was found closed.

@@ -8,6 +8,7 @@ import ./build { Build }
 import ./follower { Follower }
 import ./ledger { Ledger }
 import ./summary
+import ./times
 import ./tree
 
 // How long the tool waits in silence, beyond the quiet interval, before it says what for.
@@ -30,6 +31,9 @@ type Session {
 // Runs the command, unless it's empty. Prints the summary, and returns the exit code.
 pub fn run(take follower: Follower, command: [Text], max_wait: Duration?) -> u8 {
   claim if result == 0 { is_last_listing_clean(follower.files) }
+  claim if result == 0 and follower.files.rules.is_release {
+    is_last_listing_early(follower.files.rules.epoch)
+  }
 
   var session = Session { follower }
 
@@ -168,5 +172,18 @@ pub spec fn is_last_listing_clean(start: Ledger) -> Bool {
       file.is_early(start.rules.epoch)
         or file.kind is not (:file | :link | :folder)
         or start.had(name, file)
+    }
+}
+
+// The last listing was complete, with its folders and the tree's own. Nothing in it was modified
+// after the epoch, and no file or link was accessed after it.
+pub spec fn is_last_listing_early(epoch: Int) -> Bool {
+  last tree.list(_, with_folders) returned listing
+    and with_folders
+    and listing.unreadable.is_empty()
+    and listing.files.has(tree.top_name)
+    and every _, file in listing.files {
+      times.is_at_or_before(file.times.modified, epoch)
+        and (file.kind is not (:file | :link) or times.is_at_or_before(file.times.accessed, epoch))
     }
 }

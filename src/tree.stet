@@ -96,6 +96,7 @@ pub data Listing { files: Map<Text, Snapshot> = Map(), unreadable: List<io.Error
 // `with_folders` adds the folders that can be read, including `top` itself.
 pub fn list(top: io.Folder, with_folders: Bool = false) -> Listing {
   claim before file_trees.walk_in(start, _) { identical(start, top) }
+  claim if succeeds and with_folders { result.files.has(top_name) }
 
   // The only trouble that it passes over is a name that's gone.
   claim if succeeds and result.unreadable.is_empty() {
