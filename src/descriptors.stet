@@ -8,17 +8,28 @@ const standard_error = "2"
 
 // The files that it holds open for writing, by any descriptor.
 pub fn outputs() -> List<FileId> {
-  numbers = io.list_names("/proc/self/fd") catch _ { [] }
+  claim never uses files except [io.list_names, output_at]
+  claim before io.list_names(path) { path == folder() }
+
+  numbers = io.list_names(folder()) catch _ { [] }
   numbers.filter_map(number => output_at(number))
 }
 
 // The file that the summary goes to.
-pub fn log() -> FileId? { output_at(standard_error) }
+pub fn log() -> FileId? {
+  claim never uses files except [output_at]
+
+  output_at(standard_error)
+}
 
 // Returns none if the descriptor is closed, or is only for reading.
 fn output_at(number: Str) -> FileId? {
-  // A path doesn't follow a link whose name is data, but this name is the kernel's.
-  entry: Path = "/proc/self/fd/{system.any_setting(number)}"
+  // It only asks about that descriptor's entry.
+  claim never uses files except [file_details.metadata, io.stat]
+  claim before file_details.metadata(path, _) { path == entry_of(number) }
+  claim before io.stat(path) { path == entry_of(number) }
+
+  entry = entry_of(number)
 
   // The entry is a link, whose own mode says what the descriptor allows.
   link = try (file_details.metadata(entry, follow: false) catch _ { none })
@@ -26,3 +37,8 @@ fn output_at(number: Str) -> FileId? {
   file = try (io.stat(entry) catch _ { none })
   FileId { device: file.device, inode: file.inode }
 }
+
+fn folder() -> Path { "/proc/self/fd" }
+
+// A path doesn't follow a link whose name is data, but this name is the kernel's.
+fn entry_of(number: Str) -> Path { "/proc/self/fd/{system.any_setting(number)}" }

@@ -143,6 +143,31 @@ claim never uses files except [
   exec.start,
 ]
 
+// Outside the tree, it only looks in order to find the tree, start the build and know what it was
+// given open. The functions that do so have claims on where they look.
+claim never uses files except [
+  Root.new,
+  Root.open,
+  exec.start,
+  descriptors.outputs,
+  descriptors.log,
+  // The watch is on the tree's path, as the next claim says.
+  file_watch.watch_tree,
+  file_watch.TreeWatch.next,
+  // These need an open folder, and only `Root.open` gives one out.
+  io.Folder.stat,
+  io.Folder.with_parent,
+  io.Folder.is_open_for_writing,
+  file_details.metadata_in,
+  file_details.set_metadata,
+  file_trees.walk_in,
+  file_trees.metadata_of,
+]
+
+claim before file_watch.watch_tree(path, _) {
+  last Root.new returned root and path == root.path and Root.open returned _
+}
+
 // The tree's places are worked out once, from the path on the command line, before the build
 // starts.
 claim before Root.new(path) {

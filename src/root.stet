@@ -26,6 +26,9 @@ pub type Root {
 
 // The tree needn't exist, but this fails if its path has a link that leads nowhere.
 pub fn Root.new(path: Setting) -> Root {
+  // It opens and lists nothing. It only asks whether a name is a link, and where a path leads.
+  claim never uses files except [io.stat_no_follow, io.real_path]
+
   is_absolute = path.path_text().starts_with("/")
   var so_far: Setting = if is_absolute { "/" } else { "." }
   var places: List<Place> = [
@@ -51,6 +54,25 @@ pub fn Root.open(self) -> io.Folder {
   // The folder that's returned has just been found at one of the places.
   claim if succeeds {
     last Place.holds(place, folder) returned true and @places.has(place) and folder == result
+  }
+
+  // It lists nothing, and only looks at the tree's path, at its places and at where those start.
+  claim never uses files except [
+    io.Folder.open_to_edit,
+    io.Folder.open_to_read,
+    io.Folder.stat,
+    io.real_path,
+    file_details.metadata_in,
+  ]
+  claim before io.Folder.open_to_edit(path) { path == @path }
+  claim before io.real_path(path) { path == @path }
+  claim before io.Folder.open_to_read(path) {
+    path == Origin.working_folder.path() or path == Origin.top_of_disk.path()
+  }
+
+  claim before file_details.metadata_in(_, name) { name == "" }
+  claim before io.Folder.stat(_, names) {
+    names == "" or any place in @places { names == place.names.join("/") }
   }
 
   folder = io.Folder.open_to_edit(@path)

@@ -101,3 +101,12 @@ test "a link that leads nowhere at the start is refused" {
   file_details.make_symlink("nowhere", "work")
   expect Root.new(each("work", "work/out")) fails io.Error { reason: :missing, .. }
 }
+
+test "only the names on the tree's path are looked at" {
+  file_details.make_symlink("secrets", "link")
+  _ = Root.new("link/./out/new")
+  looks =
+    Fs.stat_path.calls.map(call => if call.args.at is :path(path) { path.display() } else { "?" })
+  expect looks == ["./link", "./link/out", "./link/out/new"]
+  expect Disk.real_path.calls.map(call => call.args.path.display()) == ["./link"]
+}

@@ -1,0 +1,21 @@
+#!/bin/sh
+# Checks that the built program, $PROGRAM, reads no file and lists no folder outside the tree. Either
+# would raise an access time that's this old, unless the disk is mounted with noatime.
+set -eu
+
+for mode in "" --release; do
+  cd "$(mktemp -d ./case.XXXXXX)"
+  mkdir -p work/out work/beside
+  for file in work/out/old work/beside/file work/input; do echo text > $file; done
+  ln -s ../beside work/out/folder_link
+  ln -s ../beside/file work/out/file_link
+  names=". work work/beside work/beside/file work/input work/out/old"
+  touch -d @5 $names
+
+  timeout 120 "$PROGRAM" $mode --epoch 1000000000 --quiet 50ms work/out -- \
+    sh -c 'cd work/out; echo text > new; touch -d @5 new; ln -s .. above; sleep 0.3' < work/input
+  for name in $names work/out/new; do
+    [ "$(stat -c %X $name)" = 5 ] || { echo "$name was read, with '$mode'"; exit 1; }
+  done
+  cd ..
+done
