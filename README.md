@@ -1,52 +1,89 @@
 # timeclamp
-Watches a build's output tree on Linux, and lowers the modification and access times of each new or
-changed file to the release epoch. It waits until the file is quiet and no process has it open for
-writing, and clamps it again if it's rewritten.
+Lowers the modification and access times in a build's output tree to the release epoch, on Linux, so
+that two clean builds make the same archive. It waits until each file is quiet and no process has it
+open for writing, and clamps it again if it's rewritten.
 
 Build it with `stet release -o out/timeclamp`, and put that folder on your PATH.
 
-    $ timeclamp --epoch 1700000000 dist -- sh -c 'mkdir -p dist && date > dist/stamp'
-    timeclamp: 1 clamped, 0 skipped (0 already early, 0 unchanged, 0 special), 0 still busy, 0 failed
-    $ stat -c %Y dist/stamp
+## Making a release
+Use `--release`. It runs the build and then, if that exits with 0, clamps every file, link and folder
+in the tree, old or new, and the tree's own folder.
+
+    $ timeclamp --release --epoch 1700000000 dist -- sh -c 'mkdir -p dist && date > dist/stamp'
+    timeclamp: 2 clamped, 0 skipped (0 already early, 0 unchanged, 0 special), 0 still busy, 0 failed
+    $ stat -c %Y dist dist/stamp
+    1700000000
     1700000000
 
-With no command, it watches until Ctrl-C, SIGTERM or SIGHUP:
+**This changes everything late in the tree for good,** including any sources that you keep there. A
+file that's hard-linked into the tree is clamped under its outside names too.
 
-    $ SOURCE_DATE_EPOCH=1700000000 timeclamp dist
+With no command, it finishes a tree that's already there:
 
+    $ SOURCE_DATE_EPOCH=1700000000 timeclamp --release dist
+
+Exit code 0 means that nothing in the tree has a modification time after the epoch, and that no file
+or link has a late access time. A folder's access time can be late, since listing the folder raises it.
+A pipe, a socket or a device is never touched, so one with a late modification time fails the run.
+
+A build that fails is left as it is, so that `make` can resume it. In place of the summary, the tool
+prints `timeclamp: the build failed, so nothing was clamped`.
+
+## Clamping as files are written
+Without `--release`, it watches the tree and clamps each new or changed file as soon as that settles.
+It leaves folders and unchanged files alone. With no command, it watches until Ctrl-C, SIGTERM or SIGHUP.
+
+    $ timeclamp --epoch 1700000000 dist -- make
+
+**Clamping during a build can leave a stale program.** A library that's rebuilt and clamped looks no
+newer than the program, so `make` doesn't link that again. A clamped file also looks older than its
+sources, so a later `make`, even within the same build, may build it again.
+
+## Options and exit codes
 | Option | Meaning | Default |
 |-|-|-|
+| `--release` | Clamp the whole tree, and only once the build has succeeded | Off |
 | `--epoch SECONDS` | The release time, in seconds since 1970 | `$SOURCE_DATE_EPOCH` |
-| `--quiet DURATION` | How long a file has to go unchanged | `1s` |
+| `--quiet DURATION` | How long a file or a folder has to go unchanged | `1s` |
 | `--max-wait DURATION` | How long to wait at the end for files to settle | No limit |
 
 At the end it waits for every file to settle, and prints its summary on standard error. A signal
 ends that wait early. In CI, set `--max-wait`, since a daemon or a `tee` that keeps a file in the tree
-open would otherwise keep it waiting.
+open would otherwise keep it waiting. A constant reader can hold up the end too, since each read makes
+a file's access time late again. So can the tool itself, if TREE goes through a link inside the tree.
 
 It exits with the build's status, as a shell reports it. If that's 0 but a file is still busy or
 couldn't be clamped, it names the file and exits with 125. A wrong command line exits with 2.
-
-A clamped file looks older than its sources, so a later `make`, even within the same build, may
-build it again.
 
 ## What's proved
 The proofs take the answers of the system and of Stet's library as true.
 
 **The times.** A clamp is the tool's only way to change the disk, and it only sets times. Each time
 that the last look found after the epoch becomes the epoch, the other keeps its value, and a file with
-neither after the epoch isn't touched. The epoch and the quiet interval are those that you gave.
+neither after the epoch isn't touched. A folder is only clamped with `--release`, and only if its
+modification time is late. A pipe, a socket or a device never is. The mode, the epoch and the quiet
+interval are those that you gave.
 
-**When a file is clamped.**
-- The system has just answered that the file has no writer, unless it's a symbolic link.
-- It gave the same answer at least the quiet interval earlier, and the file has the same inode and
-  ctime as then.
+**The build goes first.** With `--release` and a command, nothing is clamped, and the tree isn't listed
+or watched, until the build has been seen to exit with 0.
+
+**When a file or a folder is clamped.**
+- It has the same inode and ctime as it had at least the quiet interval earlier.
+- The system answered then that it had no writer, and has just done so again, unless it's a symbolic
+  link or a folder.
 - A write or a writer's close that the tool has read from the watch starts that interval again, for
   the name that the writer used. That it does so for the file's other hard links is only tested.
+- An entry that the watch reports as added, removed or renamed starts its folder's interval again.
+  Working out which folder that is from the entry's path is only tested.
 
 **Links.** Files are only listed and clamped below a folder that was found, without following a link,
 at a place that was fixed before the build started. From there they're reached by calls that follow
 no link. That the place is the one which TREE named is only tested.
+
+**What it looks at.** Its code makes no call that reads a file's contents. Outside the tree, it lists
+only /proc/self/fd and asks about the entries there, starts the build, and looks for the tree. For that
+it asks which names are links and where they lead, and opens the tree's path, `.` and `/`. That those
+names are the ones on the tree's path is only tested.
 
 **Success.** Apart from `--help`, an exit code of 0 means all of this:
 - The build, if there's a command, was seen to exit with 0.
@@ -54,6 +91,8 @@ no link. That the place is the one which TREE named is only tested.
   a name was gone.
 - Each file in that listing had neither time after the epoch, or was a pipe, a socket or a device, or
   had the same name, inode and ctime as when the tool first listed the tree.
+- With `--release`, that listing was one of folders too, and had the tree's own. Nothing at all in it
+  had a late modification time, and no file or link had a late access time.
 
 **Failure.** If the build exits with another code, so does the tool. If a signal kills it, the code
 is 128 plus the signal, and if it can't be started, the code isn't 0.
@@ -61,19 +100,26 @@ is 128 plus the signal, and if it can't be started, the code isn't 0.
 ## Where the proofs stop
 - **The checks and the clamp are separate system calls,** normally microseconds apart. A program that
   opens the file in that gap has it clamped under it, and the file is clamped again after it's closed.
-  One that gives the file an earlier time in that gap has that time raised to the epoch.
+  One that gives the file an earlier time in that gap has that time raised to the epoch. In a race against
+  `--quiet 1ms`, that happened to 2 of 61,000 opens and 2 of 40,000 early times, with exit code 0.
 - **Only the watch shows a writer that comes and goes without moving the ctime.** So that doesn't
   delay a clamp if the watch loses it, if the tree is being scanned, if it uses a hard link outside
   the tree, or if it's after the tool last read the watch. That's read before each batch of up to
   1,000 files.
 - **A listing takes time.** The tool reads the watch once more after its last one, which is only
-  tested. A program that goes on writing after that can still leave a file late.
+  tested. A program that goes on writing after that can still leave a file or a folder late.
+- **The watch is set up by path,** just after the tree was found there. If a link takes the tree's
+  place in that gap, the folders behind it are listed for the watch, but nothing in them is clamped.
+- **Stet's runtime** reads the system's memory limits from /proc and /sys as the program starts.
 
 ## What's only tested
-That new files do get clamped and unchanged ones don't, that a run ends, that a listing has every file
-and describes it rightly, and that the command which runs is the one you gave. So are the summary, the
-signals, and that a run fails if its tree is gone or its summary goes into the tree.
+That files and folders do get clamped, that unchanged files don't without `--release`, that a run ends,
+that a listing has every file and folder and describes it rightly, and that the command which runs is
+the one you gave. So are the summary, the signals, that a folder waits for nothing below it, and that a
+run fails if its tree is gone or its summary goes into the tree.
 
 The tests in src/ use a fake disk, compare the whole tool with a model of files and one of folders and
-links, and fail file calls one at a time. The scripts in test/ use real processes, descriptors and
-working folders, a mapped file, a build of 50,000 files, and one that keeps swapping folders for links.
+links, in both modes, and fail file calls one at a time. The scripts in test/ use real processes,
+descriptors and working folders, a mapped file, a build of 50,000 files, and one that keeps swapping
+folders for links. They also release that large tree, compare two builds' tar archives, and check by
+access times that nothing was read.

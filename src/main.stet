@@ -1,7 +1,8 @@
 // timeclamp [--release] [--epoch SECONDS] [--quiet DURATION] [--max-wait DURATION] TREE
 //     [-- COMMAND...]
 //
-// Clamps the times of the files that are written in TREE, as each one settles.
+// Clamps the times of all of TREE after a build, or of the files that are written in it as each one
+// settles.
 import children { Children }
 import cli
 import exec
@@ -21,9 +22,13 @@ import ./times { Epoch }
 import ./tree
 import ./waits { Wait }
 
-// Lowers the times of each file that's written in TREE to the release epoch, once it's quiet and
-// closed. It runs COMMAND, which goes after --, and exits with its status. With no COMMAND, it
-// watches until Ctrl-C.
+// To make a release, use --release. It runs COMMAND, which goes after --, and exits with its
+// status. If that succeeds, or there's no COMMAND, it lowers the times of every file, link and
+// folder in TREE to the release epoch. That changes everything late in TREE for good.
+//
+// Without --release, it only clamps the files that are written in TREE, each once it's quiet and
+// closed, and with no COMMAND it watches until Ctrl-C. Clamping during a build can mislead make,
+// and leave a stale program.
 data Options {
   tree: cli.File,       // the build's output folder
   command: List<Text>,  // the build, and its arguments
