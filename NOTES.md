@@ -5,7 +5,7 @@ None.
 
 ## Rules that must always hold
 With `--release`, rules 1 to 6 are about folders too, except that listing a folder raises its access
-time. README.md gives the limits that the owner has accepted, under "Where the proofs stop".
+time. README.md gives the limits of these rules, under "Where the proofs stop".
 
 1. A file's times are only ever lowered to the epoch, and never raised.
 2. A file that's already at or before the epoch isn't touched.
