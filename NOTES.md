@@ -1,11 +1,16 @@
 # Notes
 
 ## Open questions
-None.
+- **Should a report be allowed in the tree?** The ticket for `--report` doesn't say. Writing it there
+  would break rule 8 or 9 in a release, and rule 2 or 5 if it replaced an early or clamped file, so
+  it's refused in those cases. Otherwise it's written, and stays late. The other choices are to refuse
+  it always, or to clamp it after the totals, which then wouldn't describe the tree.
 
 ## Rules that must always hold
 With `--release`, rules 1 to 6 are about folders too, except that listing a folder raises its access
-time. README.md gives the limits of these rules, under "Where the proofs stop".
+time. The rules on times are about the tree, so a report outside it has the time of its writing.
+README.md gives the limits that the owner has accepted, and those of the report, under "Where the
+proofs stop".
 
 1. A file's times are only ever lowered to the epoch, and never raised.
 2. A file that's already at or before the epoch isn't touched.
@@ -18,7 +23,10 @@ time. README.md gives the limits of these rules, under "Where the proofs stop".
    modification time after the epoch, and that no file or link has a late access time.
 9. With `--release` and a command, no time is changed unless the build has already exited with 0.
 10. The tool never reads a file's contents. Outside the tree, it looks only at what it needs to find
-    the tree, start the build, and know what it was given open.
+    the tree, start the build, know what it was given open, and write the report.
+11. With `--report`, exit code 0 means that FILE was given this run's closing lines, whole, and
+    nothing else.
+12. Apart from its own messages, the report is all that the tool ever writes.
 
 ## Other rules
 ### With `--release`
@@ -80,3 +88,17 @@ time. README.md gives the limits of these rules, under "Where the proofs stop".
   `--epoch` doesn't set `SOURCE_DATE_EPOCH` for it.
 - Without `--`, the tool takes the command's options for its own, even `--help`.
 - A script with no `#!` line isn't run, though a shell would run it. The exit code is 126.
+
+### With `--report`
+- A run that has no closing lines leaves FILE as it was. That's so for `--help`, a wrong command line,
+  and a tree that's refused at the start.
+- A new file takes FILE's name and its permissions, so the old one's other hard links keep their
+  contents, and FILE's folder has to be writable. A write that fails never leaves a part of a report.
+- FILE's path is followed at the end of the run. A link outside the tree is followed, and stays a
+  link. One in the tree isn't, wherever it leads, and the report is refused (rules 6 and 8).
+- Without `--release`, a FILE in the tree has to be a new name, or a file from before the run that's
+  unchanged and has a late modification time (rules 1 to 5). The totals describe the tree as it was
+  before the report.
+- FILE may be a device, or /dev/stdout, which the build shares. Any other pipe is refused, since a wait
+  for its reader might never end. So is the file or pipe that standard error goes to (rule 11).
+- SIGINT, SIGTERM and SIGHUP are ignored while the report is written.
