@@ -4,7 +4,7 @@ stet 55 sha384:26ddffcae810c9e652173bd82c143449b901fbec22662ef3d37be99e9c436ea6b
 limits src/main.stet
   // It has to look at the folders above the tree, to tell which of them are links.
   may read anything
-  may edit $1
+  may edit $1, $--report
   may run anything
   only src/build may use exec.any_program
   only src/descriptors may use system.any_setting

@@ -1,5 +1,5 @@
-// Clamps one file or folder, if it has settled. This is the only module that changes anything on
-// the disk.
+// Clamps one file or folder, if it has settled. Apart from the report, this is the only change that
+// the tool makes to the disk.
 import file_details
 import io
 import system { FsError }

@@ -1,5 +1,5 @@
-// timeclamp [--release] [--epoch SECONDS] [--quiet DURATION] [--max-wait DURATION] TREE
-//     [-- COMMAND...]
+// timeclamp [--release] [--epoch SECONDS] [--quiet DURATION] [--max-wait DURATION]
+//     [--report FILE] TREE [-- COMMAND...]
 //
 // Clamps the times of all of TREE after a build, or of the files that are written in it as each one
 // settles.
@@ -15,6 +15,7 @@ import ./build
 import ./clamp { Rules }
 import ./descriptors
 import ./follower { Follower }
+import ./report
 import ./root { Root }
 import ./session
 import ./summary
@@ -36,6 +37,7 @@ data Options {
   epoch: Epoch?,        // the release time, in seconds since 1970 (default: $SOURCE_DATE_EPOCH)
   quiet: Quiet = 1s,    // how long a file has to go unchanged before it's clamped
   max_wait: MaxWait?,   // how long to wait for files to settle at the end (default: no limit)
+  report: cli.File?,    // also save the closing lines to FILE, which belongs outside TREE
 }
 
 Options is cli.Cli {
@@ -44,6 +46,7 @@ Options is cli.Cli {
   epoch as "--epoch SECONDS"
   quiet as "--quiet DURATION"
   max_wait as "--max-wait DURATION"
+  report as "--report FILE"
 }
 
 type Quiet = Duration where it > 0s, "has to be more than 0s"
@@ -93,8 +96,11 @@ fn main() -> u8 {
       and (not options.release or session.is_last_listing_early(epoch))
   }
 
-  // The code that's worked out at the end is the one that's returned.
-  claim every summary.exit_code(_, _, _) returned code { code == result }
+  // The code that's worked out at the end is the one that's returned, except that a report which
+  // isn't written spoils a success.
+  claim every summary.exit_code(_, _, _) returned code {
+    result == if code == 0 and report.save failed _ { summary.own_failure } else { code }
+  }
 
   // If the build fails, its status is the tool's.
   claim every Children<()>.next(_) returned event {
@@ -118,12 +124,22 @@ fn main() -> u8 {
     return io.report(summary.own_failure, "timeclamp: {e}")
   }
 
-  session.run(follower, options.command, options.max_wait)
+  session.run(follower, options.command, options.max_wait, options.report?.setting())
 }
 
-// The claims of `clamp.attempt_in` cover every change to the disk, apart from the build's own.
-claim never uses files except [files.read, Root.open, clamp.attempt_in, exec.start]
-claim never uses files except [files.read, io.Folder.open_to_edit, clamp.attempt, exec.start]
+// The claims of `clamp.attempt_in` cover every change to the disk, apart from the build's own and
+// the report.
+claim never uses files except [files.read, Root.open, clamp.attempt_in, exec.start, io.save]
+
+claim never uses files except [
+  files.read,
+  io.Folder.open_to_edit,
+  clamp.attempt,
+  exec.start,
+  io.save,
+]
+
+claim never uses io.save except [report.save]
 
 // The limits let it read anything, but it only asks about names, and never reads a file's contents.
 claim never uses files except [
@@ -137,6 +153,7 @@ claim never uses files except [
   io.Folder.open_to_edit,
   file_watch.watch_tree,
   file_watch.TreeWatch.next,
+  io.save,
   // These work below an open folder, and follow none.
   io.Folder.stat,
   io.Folder.with_parent,
@@ -148,14 +165,15 @@ claim never uses files except [
   exec.start,
 ]
 
-// Outside the tree, it only looks in order to find the tree, start the build and know what it was
-// given open. The functions that do so have claims on where they look.
+// Outside the tree, it only looks in order to find the tree, start the build, know what it was
+// given open and write the report. The functions that do so have claims on where they look.
 claim never uses files except [
   Root.new,
   Root.open,
   exec.start,
   descriptors.outputs,
   descriptors.log,
+  report.save,
   // The watch is on the tree's path, as the next claim says.
   file_watch.watch_tree,
   file_watch.TreeWatch.next,

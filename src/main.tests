@@ -458,6 +458,85 @@ test "whichever file call fails, a release only succeeds if the whole tree is ea
 
 test "--release takes no value" { expect run("--release=yes out") == 2 }
 
+// With --report.
+const cant_write = "timeclamp: can't write the report: "
+const last_report = "the last report\n".repeat(20)
+
+fn contents_of(path: Str) -> Text? { Fs.files.get(path)?.utf8_lossy() }
+
+fn as_printed(lines: [Text]) -> Text { lines.join("\n") + "\n" }
+
+test "the report is replaced at the end, by the closing lines and no earlier message" {
+  Fs.files["report"] = last_report.bytes
+  code = run_beside("{each("", "--release")} --max-wait 8s --report report out make", () => {
+    _writer = start_writing("log")
+    write("odd\nname")
+    Fs.denied = ["out/odd\nname"]
+    pause(16s)
+    expect contents_of("report") == last_report
+    pause(2s)
+  })
+
+  expect code == 125 and Log.lines.size == 4 and Log.lines[0].contains("waiting for 1")
+  expect has_logged("1 still busy, 1 failed")
+    and contents_of("report") == as_printed(Log.lines[1..])
+}
+
+test "a release that fails reports just that" {
+  (command, expected) = each(("make broken", u8(3)), ("nonesuch", u8(127)))
+  expect run("--release --report report out {command}") == expected
+  expect contents_of("report") == "{build_failed}\n" and Log.lines.last() == build_failed
+}
+
+test "the build may make the report's folder" {
+  expect run_beside("--report logs/report out make", () => io.make_folders("logs")) == 0
+  expect contents_of("logs/report") == as_printed(Log.lines)
+}
+
+test "a run with no closing lines writes no report" {
+  Fs.files["report"] = last_report.bytes
+  (words, expected) = each(("--epoch soon out", u8(2)), ("out/old", u8(125)))
+  expect run("--report report {words}") == expected and contents_of("report") == last_report
+}
+
+test "a report that can't be written spoils a success, and changes nothing else" {
+  file_details.make_pipe("pipe", 0o600)
+  (file, reason) = each(
+    ("missing/report", "no such file or folder"),
+    ("secrets", "it's a folder"),
+    ("pipe", "it's a pipe, a socket or a device that can't be used here"),
+  )
+  (target, expected) = each(("all", u8(125)), ("broken", u8(3)))
+  expect run_beside("--report {file} out make {target}", () => write("a")) == expected
+  expect is_clamped("out/a") and not io.exists("missing")
+  expect Log.lines == [
+    "timeclamp: 1 clamped, 1 skipped (0 already early, 1 unchanged, 0 special), 0 still busy, 0 failed",
+    "{cant_write}\"{file}\": {reason}",
+  ]
+}
+
+test "a full disk leaves the last report, and no other file" {
+  Fs.files["report"] = last_report.bytes
+  names = io.list_names(".")
+  Fs.free_bytes = 10
+  expect run("--release --report report out") == 125 and has_logged("the disk is full")
+  expect contents_of("report") == last_report and io.list_names(".") == names
+}
+
+test "whichever file call fails, the report is whole, and a success means that it's this run's" {
+  Fs.files["report"] = last_report.bytes
+  Fs.failing_calls = [each(0..250)]
+  code = run("--release --report report out")
+  Fs.failing_calls = []
+  closing = Log.lines.filter(line => line.contains("failed") and not line.starts_with(cant_write))
+  if has_logged(cant_write) or closing.is_empty() {
+    expect code == 125
+    expect contents_of("report") == last_report or contents_of("report") == as_printed(closing)
+  } else {
+    expect contents_of("report") == as_printed(closing)
+  }
+}
+
 // The model. Several writers work on three names, and the files are checked between their steps.
 type Name = a | b | c
 

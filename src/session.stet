@@ -2,11 +2,13 @@
 // arrives, and then until every file has settled. A release leaves the tree alone until that last
 // wait, and only has one if the build succeeds.
 import sockets { SignalQueue }
+import system { Setting }
 import tasks
 import unix { SignalKind }
 import ./build { Build }
 import ./follower { Follower }
 import ./ledger { Ledger }
+import ./report
 import ./summary
 import ./times
 import ./tree
@@ -28,8 +30,16 @@ type Session {
 }
   claim every method { @follower.files.has_same_start(old @follower.files) }
 
+// What the tool prints last, and the code that it exits with.
+data Ending { lines: List<LogLine>, code: u8 }
+
 // Runs the command, unless it's empty. Prints the summary, and returns the exit code.
-pub fn run(take follower: Follower, command: [Text], max_wait: Duration?) -> u8 {
+pub fn run(
+  take follower: Follower,
+  command: [Text],
+  max_wait: Duration?,
+  report_file: Setting?,
+) -> u8 {
   claim if result == 0 { is_last_listing_clean(follower.files) }
   claim if result == 0 and follower.files.rules.is_release {
     is_last_listing_early(follower.files.rules.epoch)
@@ -39,7 +49,7 @@ pub fn run(take follower: Follower, command: [Text], max_wait: Duration?) -> u8 
 
   // Signals are caught no sooner than this. A Ctrl-C from before the build began would be lost,
   // since it isn't passed on at a terminal.
-  build_code = sockets.receive_signals([:int, :term, :hup], signals => {
+  ending = sockets.receive_signals([:int, :term, :hup], signals => {
     code = session.follow(command, signals)
 
     // The echoes end before the first sweep, so that a signal during a long one counts.
@@ -47,19 +57,40 @@ pub fn run(take follower: Follower, command: [Text], max_wait: Duration?) -> u8 
 
     session.is_interrupted = false
     if session.has_last_wait(code) { session.settle(max_wait, signals) }
-    code
+
+    // The report is written while signals are still caught, so that an echo can't cut it short.
+    session.end(code, report_file)
   })
 
-  if not session.has_last_wait(build_code) {
-    Log.line("timeclamp: the build failed, so nothing was clamped")
-    return build_code
+  for line in ending.lines { Log.line(line) }
+
+  ending.code
+}
+
+fn Session.end(self, build_code: u8, report_file: Setting?) -> Ending {
+  var ending = @sum_up(build_code)
+  if report_file is some(file) {
+    report.save(file, ending.lines) catch e {
+      ending.lines.push("timeclamp: can't write the report: {e}")
+      if ending.code == 0 { ending.code = summary.own_failure }
+    }
   }
 
-  for line in summary.lines(session.follower.files, session.follower.unreadable) {
-    Log.line("timeclamp: {line}")
+  ending
+}
+
+fn Session.sum_up(self, build_code: u8) -> Ending {
+  if not @has_last_wait(build_code) {
+    return Ending {
+      lines: ["timeclamp: the build failed, so nothing was clamped"],
+      code: build_code,
+    }
   }
 
-  summary.exit_code(build_code, session.follower.files, session.follower.unreadable)
+  Ending {
+    lines: summary.lines(@follower.files, @follower.unreadable).map(line => "timeclamp: {line}"),
+    code: summary.exit_code(build_code, @follower.files, @follower.unreadable),
+  }
 }
 
 fn Session.is_release(self) -> Bool { @follower.files.rules.is_release }
