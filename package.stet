@@ -7,4 +7,4 @@ limits src/main.stet
   may edit $1, $--report
   may run anything
   only src/build may use exec.any_program
-  only src/descriptors may use system.any_setting
+  only src/descriptors, src/report may use system.any_setting

@@ -33,7 +33,7 @@ type Source =
   | polling(next_sweep: MonotonicTime)
 
 pub type Follower {
-  root: Root,
+  pub readonly root: Root,
   source: Source = :detached,
   pub readonly files: Ledger,
   // What the last sweep couldn't look at.

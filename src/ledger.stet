@@ -82,6 +82,11 @@ pub fn Ledger.has_file(self, name: Str) -> Bool {
   @waiting.has(name) or (@done.get(name) is some(done) and not done.file.is_special())
 }
 
+// Whether the file was last seen in the tree, under any name.
+pub fn Ledger.has_id(self, id: FileId) -> Bool {
+  @waiting.any((_, wait) => wait.file.id == id) or @done.any((_, done) => done.file.id == id)
+}
+
 // Whether the name was skipped as special, but would fail now that it looks like `file`.
 pub fn Ledger.has_turned_late(self, name: Str, file: Snapshot) -> Bool {
   @done.get(name)?.verdict == :special and @rules.judge_special(file) is :failed(_)

@@ -147,8 +147,10 @@ claim never uses files except [
   io.stat,
   io.stat_no_follow,
   io.real_path,
+  io.is_within,
   io.list_names,
   file_details.metadata,
+  file_details.link_target,
   io.Folder.open_to_read,
   io.Folder.open_to_edit,
   file_watch.watch_tree,

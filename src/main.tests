@@ -537,6 +537,115 @@ test "whichever file call fails, the report is whole, and a success means that i
   }
 }
 
+fn listing() -> Map<Text, tree.Snapshot> { tree.list(top(), with_folders: true).files }
+
+fn make_links(links: [(Str, Str)]) {
+  for (name, target) in links {
+    file_details.make_symlink(system.any_path(target), system.any_path(name))
+  }
+}
+
+test "a release writes no report in its tree, however that's spelled" {
+  top().make_folders("lib")
+  make_links([("alias", "out/lib"), ("dangling", "alias/../new"), ("secrets/up", "/here/out/old")])
+  file = each(
+    "out/new",
+    "out/old",
+    "/here/out/lib/new",
+    "secrets/../out/./new",
+    "alias/new",
+    "alias/../new",
+    "dangling",
+    "secrets/up",
+  )
+  (target, expected) = each(("all", u8(125)), ("broken", u8(3)))
+  before = listing()
+  expect run("--release --report {file} out make {target}") == expected
+  expect Log.lines.last() == "{cant_write}it's in the tree, which it would leave late"
+  expect contents_of("out/old") == "out/old" and listing().size == before.size
+  for name, now in listing() {
+    expect if expected == 3 { now.is_unchanged_since(before[name]) } else { not now.is_late(epoch) }
+  }
+}
+
+test "a path that only passes through the tree, or looks like it, is outside it" {
+  make_links([("result", "out"), ("latest", "secrets/../report")])
+  file_details.make_hard_link("out/old", "twin")
+  (file, saved) = each(
+    ("out.txt", "out.txt"),
+    ("out/../report", "report"),
+    ("result/../report", "report"),
+    ("latest", "report"),
+    ("twin", "twin"),
+  )
+  expect run("--release --report {file} {each("out", "result")}") == 0
+  expect is_clamped("out/old") and is_dated("out") and io.read_text("out/old") == "out/old"
+  expect contents_of(saved) == as_printed(Log.lines)
+}
+
+test "the report follows no link in the tree" {
+  make_links([("out/key", "../secrets/key"), ("out/away", "../secrets"), ("latest", "out/key")])
+  file = each("out/key", "out/away/key", "out/away/../report", "latest")
+  expect run("{each("", "--release")} --report {file} out make") == 125
+  expect Log.lines.last() == "{cant_write}its path has a link that's in the tree"
+  expect contents_of("secrets/key") == "secrets/key" and not io.exists("report")
+}
+
+test "nor does it follow one that has taken the tree's place" {
+  code = run_beside("{each("", "--release")} --report out/report out make", () => {
+    io.remove_tree("out")
+    make_links([("out", "secrets")])
+  })
+
+  expect code == 125 and has_logged(cant_write) and not io.exists("secrets/report")
+}
+
+test "a loop of links is no place for a report" {
+  make_links([("a", "b"), ("b", "a")])
+  expect run("--release --report a out") == 125 and has_logged(cant_write)
+}
+
+test "a report says that the tree is gone, whatever is in its place" {
+  code = run_beside("{each("", "--release")} --report report out/lib make", () => {
+    io.remove_tree("out")
+    match each(0..3) {
+      0 => {}
+      1 => io.save("out", "")
+      else => make_links([("out", "out")])
+    }
+  })
+
+  expect code == 125 and has_logged("1 failed") and contents_of("report") == as_printed(Log.lines)
+}
+
+test "without --release, a report in the tree may be new, or replace an old one that's late" {
+  name = each("new", "old")
+  expect run("--report out/{name} out make") == 0
+  expect contents_of("out/{name}") == as_printed(Log.lines)
+}
+
+test "but it never replaces a file that's early, clamped or busy" {
+  write("early")
+  set_times("early", at(5, 5))
+  name = each("early", "clamped", "busy")
+  code = run_beside("--max-wait 2s --report out/{name} out make", () => {
+    write("clamped")
+    _writer = if name == "busy" { start_writing("busy") } else { none }
+    pause(1m)
+  })
+
+  expect code == 125 and has_logged("{cant_write}it would replace a file in the tree")
+  expect contents_of("out/{name}") == "more"
+  expect times_of("out/early") == at(5, 5) and is_clamped("out/clamped")
+}
+
+test "a pipe that's hard-linked into the tree counts as in it" {
+  file_details.make_pipe("out/pipe", 0o600)
+  set_times("pipe", at(5, 5))
+  file_details.make_hard_link("out/pipe", "twin")
+  expect run("--release --report twin out") == 125 and has_logged("{cant_write}it's in the tree")
+}
+
 // The model. Several writers work on three names, and the files are checked between their steps.
 type Name = a | b | c
 

@@ -70,7 +70,7 @@ pub fn run(
 fn Session.end(self, build_code: u8, report_file: Setting?) -> Ending {
   var ending = @sum_up(build_code)
   if report_file is some(file) {
-    report.save(file, ending.lines) catch e {
+    report.save(file, ending.lines, @follower) catch e {
       ending.lines.push("timeclamp: can't write the report: {e}")
       if ending.code == 0 { ending.code = summary.own_failure }
     }
