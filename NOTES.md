@@ -99,6 +99,7 @@ proofs stop".
 - Without `--release`, a FILE in the tree has to be a new name, or a file from before the run that's
   unchanged and has a late modification time (rules 1 to 5). The totals describe the tree as it was
   before the report.
-- FILE may be a device, or /dev/stdout, which the build shares. Any other pipe is refused, since a wait
-  for its reader might never end. So is the file or pipe that standard error goes to (rule 11).
+- FILE may be /dev/null or a terminal. A pipe is refused, since a wait for its reader might never end.
+  So are /dev/stdout, /dev/fd/3 and the like, and the file that standard error goes to, since the build
+  shares those (rule 11).
 - SIGINT, SIGTERM and SIGHUP are ignored while the report is written.

@@ -585,7 +585,8 @@ test "a path that only passes through the tree, or looks like it, is outside it"
 
 test "the report follows no link in the tree" {
   make_links([("out/key", "../secrets/key"), ("out/away", "../secrets"), ("latest", "out/key")])
-  file = each("out/key", "out/away/key", "out/away/../report", "latest")
+  file_details.make_hard_link("out/key", "secrets/twin")
+  file = each("out/key", "out/away/key", "out/away/../report", "latest", "secrets/twin")
   expect run("{each("", "--release")} --report {file} out make") == 125
   expect Log.lines.last() == "{cant_write}its path has a link that's in the tree"
   expect contents_of("secrets/key") == "secrets/key" and not io.exists("report")

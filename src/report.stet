@@ -12,6 +12,7 @@ pub table Refusal | reason: LogLine {
   in_release      | "it's in the tree, which it would leave late"
   behind_link     | "its path has a link that's in the tree"
   replaces_output | "it would replace a file in the tree that's new, changed or early"
+  is_stream       | "it leads through /proc, and an open stream can't be replaced"
   is_log          | "standard error goes there"
 }
 
@@ -63,6 +64,9 @@ fn follow_links(path: Setting, follower: Follower) -> Setting {
     }
 
     if is_in_tree(next, follower) { fail Refusal.behind_link }
+
+    // /dev/stdout and /dev/fd/3 lead here. A save would add to what the build has written there.
+    if next.path_text().starts_with("/proc/") { fail Refusal.is_stream }
     if links == max_links { fail io.error("{path}", :invalid) }
     links += 1
 
@@ -95,7 +99,7 @@ fn is_below(folder: Setting, top: Path) -> Bool {
   }
 }
 
-// A mount or a hard link can give the tree's folders, links and pipes other paths. A regular file
+// A mount or a hard link can give the tree's folders and links other paths. A regular file
 // doesn't count, since a save replaces it under one name and leaves it as it was under the others.
 fn is_shared_with_tree(place: Setting, files: Ledger) -> Bool {
   io.stat_no_follow("{place}") is some(found)

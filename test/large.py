@@ -1,6 +1,6 @@
 #!/usr/bin/env python3
 """Runs the built program on a large build with several writers at once, and on a mapped file.
-Then it releases that tree, with a deep one added."""
+Then it releases that tree, with a deep one added, and saves a long report."""
 import mmap
 import os
 import subprocess
@@ -12,6 +12,7 @@ WRITERS = 4
 FILES_EACH = 12_500  # Together they overflow the kernel's usual queue of 16,384 events.
 
 DEPTH = 500
+PIPES = 20_000
 
 
 def write_files(writer):
@@ -71,10 +72,23 @@ def check_release():
     assert f" {len(folders + files)} clamped, 0 skipped" in run.stderr, run.stderr
 
 
+def check_report():
+    """Each late pipe has a line of its own."""
+    for index in range(PIPES):
+        os.makedirs(f"pipes/{index // 100}", exist_ok=True)
+        os.mkfifo(f"pipes/{index // 100}/{index}")
+    options = ["--release", "--epoch", str(EPOCH), "--quiet", "200ms", "--report", "report"]
+    run = subprocess.run([os.environ["PROGRAM"], *options, "pipes"], capture_output=True)
+    assert run.returncode == 125 and run.stderr.count(b"\n") == PIPES + 1, run.stderr[-500:]
+    with open("report", "rb") as report:
+        assert report.read() == run.stderr
+
+
 match sys.argv[1:]:
     case []:
         check()
         check_release()
+        check_report()
     case ["build"]:
         build()
     case [writer]:

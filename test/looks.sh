@@ -3,13 +3,17 @@
 # would raise an access time that's this old, unless the disk is mounted with noatime.
 set -eu
 
-for mode in "" --release; do
+for mode in "" --release "--report work/beside/link" "--release --report work/beside/link"; do
   cd "$(mktemp -d ./case.XXXXXX)"
   mkdir -p work/out work/beside
   for file in work/out/old work/beside/file work/input; do echo text > $file; done
   ln -s ../beside work/out/folder_link
   ln -s ../beside/file work/out/file_link
-  names=". work work/beside work/beside/file work/input work/out/old"
+  # The report replaces a file, which this second name keeps.
+  echo text > work/beside/report
+  ln work/beside/report work/last_report
+  ln -s report work/beside/link
+  names=". work work/beside work/beside/file work/input work/out/old work/last_report"
   touch -d @5 $names
 
   timeout 120 "$PROGRAM" $mode --epoch 1000000000 --quiet 50ms work/out -- \

@@ -1,0 +1,114 @@
+#!/bin/sh
+# Runs the built program, $PROGRAM, with --report on real files. It starts in an empty folder.
+set -eu
+
+fail() { echo "$*"; cat "$err"; exit 1; }
+err=$PWD/err
+top=$PWD
+start_afresh() { cd "$(mktemp -d "$top/case.XXXXXX")"; mkdir out; }
+tool() { timeout 120 "$PROGRAM" --epoch 1000000000 --quiet 100ms "$@"; }
+
+# Takes the exit code, the output and a part of the messages to expect, and then the tool's arguments.
+check() {
+  expected_code=$1 expected_output=$2 message=$3
+  shift 3
+  code=0
+  output=$(tool "$@" 2> "$err") || code=$?
+  [ "$code" = "$expected_code" ] || fail "$*: expected exit code $expected_code, but got $code"
+  [ "$output" = "$(printf "$expected_output")" ] || fail "$*: printed $output"
+  grep -qF -- "$message" "$err" || fail "$*: didn't say $message"
+}
+
+expect_as_printed() { cmp "$1" "$err" || fail "$1 isn't what was printed"; }
+
+# Each build reads the report of the run before it.
+start_afresh
+echo old > out/old.a
+yes 'the last report' | head -n 10 > report.txt
+check 0 10 '3 clamped' --release --report report.txt out -- \
+  sh -c 'wc -l < report.txt; echo noise >&2; echo x > out/app'
+check 0 'timeclamp: 3 clamped, 0 skipped (0 already early, 0 unchanged, 0 special), 0 still busy, 0 failed' \
+  '2 unchanged' --report report.txt out -- cat report.txt
+check 3 'timeclamp: 0 clamped, 2 skipped (0 already early, 2 unchanged, 0 special), 0 still busy, 0 failed' \
+  'nothing was clamped' --release --report report.txt out -- sh -c 'cat report.txt; exit 3'
+code=0
+"$PROGRAM" --release --epoch soon --report report.txt out 2> "$err" || code=$?
+[ $code = 2 ] || fail "a wrong command line: exit $code"
+check 125 'timeclamp: the build failed, so nothing was clamped' '1 failed' \
+  --release --report logs/report.txt out -- sh -c 'cat report.txt && mkdir logs && mkfifo out/jobs'
+check 0 "timeclamp: failed: jobs: it's late, and a pipe, a socket or a device is never clamped
+timeclamp: 1 clamped, 2 skipped (2 already early, 0 unchanged, 0 special), 0 still busy, 1 failed" \
+  '2 unchanged' out -- sh -c 'cat logs/report.txt && rm out/jobs'
+
+# The tool makes no folder, and what was clamped stays clamped.
+start_afresh
+echo x > out/app
+check 125 '' "can't write the report" --release --report missing/report.txt out
+check 4 'out 1000000000\nout/app 1000000000\nno folder' "can't write the report" \
+  --report missing/report.txt out -- \
+  sh -c "stat -c '%n %Y' out out/app; test -e missing || echo no folder; exit 4"
+
+# Odd and long names are reported byte for byte as they're printed.
+start_afresh
+long=out/$(printf '%0250d/' 1 2 3 4 5 6)
+mkdir -p "$long"
+mkfifo "${long}pipe" "out/$(printf 'x\377\ny\033"')"
+check 125 '' '2 failed' --release --report report out
+expect_as_printed report
+
+# A release's tree is safe from the report, by whatever path. A look through a link would raise the
+# link's access time.
+start_afresh
+odd=$(printf 'x\377')
+mkdir out/lib away
+echo secret > away/file
+ln -s ../away out/link
+ln -s out/lib "$odd"
+ln -s "$odd/new" dangling
+ln -s "$PWD/out/link/file" through
+for file in out/new "$PWD/out/lib/new" "$odd/../new" dangling out/link/file through; do
+  check 125 '' "in the tree" --release --report "$file" out
+  times=$(stat -c %Y out out/lib out/link; stat -c %X out/link)
+  [ "$(echo "$times" | uniq)" = 1000000000 ] || fail "$file left the tree late"
+done
+(cd out/lib; check 125 '' "in the tree" --release --report new ..)
+[ "$(ls -A out out/lib away | xargs)" = 'away: file out: lib link out/lib:' ] || fail "a file was added"
+[ "$(cat away/file)" = secret ] || fail "a link was followed out of the tree"
+(cd out; check 0 '' '0 failed' --release --report ../report .)
+expect_as_printed report
+
+# A path that climbs out of a working folder which has moved is checked where it's written.
+mkdir work
+(cd work; check 125 '' "in the tree" --release --report ../out/new ../out -- mv ../work ../away/work)
+
+# Devices and streams.
+start_afresh
+for stream in /dev/stdout /dev/stderr /dev/fd/3; do
+  check 125 noise 'an open stream' --report $stream out echo noise 3> three
+done
+check 125 '' 'the disk is full' --report /dev/full out true
+check 125 '' 'standard error goes there' --report "$err" out true
+tool --report /dev/null out true 2> /dev/null || fail "/dev/null was refused"
+mkfifo unread
+check 125 '' "it's a pipe" --report unread out true
+
+# Standard output is a pipe in the tree, which a report would make late.
+mkfifo out/pipe
+touch -d @5 out/pipe
+code=0
+tool --release --report /dev/stdout out 1<> out/pipe 2> "$err" || code=$?
+[ $code = 125 ] && [ "$(stat -c %Y out/pipe)" = 5 ] || fail "a pipe in the tree: exit $code"
+
+# Several runs share one report, which ends up as one of theirs, whole.
+start_afresh
+runs=
+for count in 1 2 3 4; do
+  mkdir out/$count
+  (cd out/$count; touch $(seq $count))
+  tool --release --report report out/$count 2> out/$count.err &
+  runs="$runs $!"
+done
+for run in $runs; do wait $run || fail "a run that shared its report exited with $?"; done
+cmp -s report out/1.err || cmp -s report out/2.err || cmp -s report out/3.err ||
+  cmp -s report out/4.err || fail "the reports were mixed"
+[ "$(ls -A | xargs)" = 'out report' ] || fail "a file was left behind"
