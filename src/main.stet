@@ -96,6 +96,14 @@ fn main() -> u8 {
       and (not options.release or session.is_last_listing_early(epoch))
   }
 
+  // With --report, a success means that FILE was given the closing lines, and nothing else.
+  claim if result == 0 and cli.report never called {
+    last cli.read<Options> returned options
+      and (options.report is not some(file) or session.has_reported(file.setting()))
+  }
+
+  claim io.save.calls.size <= 1
+
   // The code that's worked out at the end is the one that's returned, except that a report which
   // isn't written spoils a success.
   claim every summary.exit_code(_, _, _) returned code {
@@ -139,7 +147,16 @@ claim never uses files except [
   io.save,
 ]
 
+// Nothing is saved but the file that --report names, and only once the run has been summed up.
 claim never uses io.save except [report.save]
+
+claim before report.save(file, lines, _) {
+  last cli.read<Options> returned options
+    and options.report is some(named)
+    and file == named.setting()
+    and last session.Session.sum_up returned ending
+    and lines == ending.lines
+}
 
 // The limits let it read anything, but it only asks about names, and never reads a file's contents.
 claim never uses files except [

@@ -5,6 +5,7 @@ import io
 import system { Setting, Stat }
 import ./follower { Follower }
 import ./ledger { Ledger }
+import ./root { Root }
 import ./times
 import ./tree { FileId }
 
@@ -25,16 +26,36 @@ const max_links = 40
 
 // The file gets all of the lines or none. This never waits for a pipe's reader.
 pub fn save(file: Setting, lines: [LogLine], follower: Follower) {
+  claim if succeeds { has_saved(file, lines) }
+
+  // It writes once, to the path that it has checked, and otherwise only looks.
+  claim io.save.calls.size <= 1
+  claim before io.save(path, _, _) { path == path_of(file) and check(file) returned _ }
+  claim never uses files except [files.read, Root.open, io.save]
+
   check(file, follower)
-  io.save("{file}", text_of(lines))
+  io.save(path_of(file), text_of(lines))
 }
+
+// The last save succeeded, and gave the file just these lines.
+pub spec fn has_saved(file: Setting, lines: [LogLine]) -> Bool {
+  last io.save(path, contents, _) returned _
+    and path == path_of(file)
+    and contents == text_of(lines).bytes
+}
+
+fn path_of(file: Setting) -> Path { "{file}" }
 
 fn text_of(lines: [LogLine]) -> Text { lines.map(line => "{line}\n").join("") }
 
 // Fails if a report at this path would break a rule.
 fn check(file: Setting, follower: Follower) {
+  claim if succeeds and follower.files.rules.is_release {
+    last follow_links(file) returned place and last is_in_tree(place) returned false
+  }
+
   place = follow_links(file, follower)
-  existing = io.stat("{file}")
+  existing = io.stat(path_of(file))
   if is_in_tree(place, follower) {
     if follower.files.rules.is_release { fail Refusal.in_release }
     _ = follower.root.open()  // This fails if a link has taken the tree's place.

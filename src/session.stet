@@ -45,6 +45,8 @@ pub fn run(
     is_last_listing_early(follower.files.rules.epoch)
   }
 
+  claim if result == 0 and report_file is some(file) { has_reported(file) }
+
   var session = Session { follower }
 
   // Signals are caught no sooner than this. A Ctrl-C from before the build began would be lost,
@@ -192,6 +194,11 @@ fn Session.end_echoes(edit self, signals: SignalQueue) {
 
     @echoes_end = none
   }
+}
+
+// The file was given the lines that the run was summed up in.
+pub spec fn has_reported(file: Setting) -> Bool {
+  last Session.sum_up returned ending and report.has_saved(file, ending.lines)
 }
 
 // The last listing was complete, and each file in it was early, or special, or as it was at
