@@ -9,8 +9,8 @@
 ## Rules that must always hold
 With `--release`, rules 1 to 6 are about folders too, except that listing a folder raises its access
 time. The rules on times are about the tree, so a report outside it has the time of its writing.
-README.md gives the limits that the owner has accepted, and those of the report, under "Where the
-proofs stop".
+README.md gives the limits of these rules, under "Where the proofs stop". The owner has accepted all
+but those about the report.
 
 1. A file's times are only ever lowered to the epoch, and never raised.
 2. A file that's already at or before the epoch isn't touched.

@@ -39,6 +39,23 @@ It leaves folders and unchanged files alone. With no command, it watches until C
 newer than the program, so `make` doesn't link that again. A clamped file also looks older than its
 sources, so a later `make`, even within the same build, may build it again.
 
+## Keeping the verdict
+In either mode, `--report FILE` saves the closing lines, which standard error still gets too. Those are
+the "still busy" and "failed" lines and the totals, or the line that says that a release's build failed.
+
+    $ timeclamp --release --epoch 1700000000 --report verdict.txt dist -- make
+
+FILE is only created or replaced at the end, so the build can read the last report, or make FILE's
+folder. The tool makes no folder. A run with no closing lines leaves FILE as it was.
+
+**Keep FILE outside the tree.** A release refuses to write it there, since that would leave the tree
+late. Without `--release` it's written and stays late, unless it would replace a file that's new,
+changed or early. Also refused are a path through a link in the tree, a pipe, a stream such as
+/dev/stdout, and the file that standard error goes to.
+
+If the report isn't written, the tool prints `timeclamp: can't write the report: ` and the reason, and
+exits with 125 in place of 0. What was clamped stays clamped.
+
 ## Options and exit codes
 | Option | Meaning | Default |
 |-|-|-|
@@ -46,6 +63,7 @@ sources, so a later `make`, even within the same build, may build it again.
 | `--epoch SECONDS` | The release time, in seconds since 1970 | `$SOURCE_DATE_EPOCH` |
 | `--quiet DURATION` | How long a file or a folder has to go unchanged | `1s` |
 | `--max-wait DURATION` | How long to wait at the end for files to settle | No limit |
+| `--report FILE` | Where to save the closing lines too | No report |
 
 At the end it waits for every file to settle, and prints its summary on standard error. A signal
 ends that wait early. In CI, set `--max-wait`, since a daemon or a `tee` that keeps a file in the tree
@@ -58,11 +76,11 @@ couldn't be clamped, it names the file and exits with 125. A wrong command line 
 ## What's proved
 The proofs take the answers of the system and of Stet's library as true.
 
-**The times.** A clamp is the tool's only way to change the disk, and it only sets times. Each time
-that the last look found after the epoch becomes the epoch, the other keeps its value, and a file with
-neither after the epoch isn't touched. A folder is only clamped with `--release`, and only if its
-modification time is late. A pipe, a socket or a device never is. The mode, the epoch and the quiet
-interval are those that you gave.
+**The times.** Apart from the report, a clamp is the tool's only way to change the disk, and it only
+sets times. Each time that the last look found after the epoch becomes the epoch, the other keeps its
+value, and a file with neither after the epoch isn't clamped. A folder is only clamped with `--release`,
+and only if its modification time is late. A pipe, a socket or a device never is. The mode, the epoch
+and the quiet interval are those that you gave.
 
 **The build goes first.** With `--release` and a command, nothing is clamped, and the tree isn't listed
 or watched, until the build has been seen to exit with 0.
@@ -83,7 +101,14 @@ no link. That the place is the one which TREE named is only tested.
 **What it looks at.** Its code makes no call that reads a file's contents. Outside the tree, it lists
 only /proc/self/fd and asks about the entries there, starts the build, and looks for the tree. For that
 it asks which names are links and where they lead, and opens the tree's path, `.` and `/`. That those
-names are the ones on the tree's path is only tested.
+names are the ones on the tree's path is only tested. It also looks in order to write the report. That
+those looks stay on FILE's path and the tree's is only tested.
+
+**The report.** The tool saves one file at most, which is the one that `--report` names, and only once
+the run has been summed up. With `--report`, exit code 0 means that this save succeeded, with the text
+made from the closing lines and nothing else. That this text is byte for byte what's printed is only
+tested. A release only saves after a check has found FILE to be outside the tree. That the check is
+right, and the other reasons for refusing FILE, are only tested.
 
 **Success.** Apart from `--help`, an exit code of 0 means all of this:
 - The build, if there's a command, was seen to exit with 0.
@@ -110,7 +135,13 @@ is 128 plus the signal, and if it can't be started, the code isn't 0.
   tested. A program that goes on writing after that can still leave a file or a folder late.
 - **The watch is set up by path,** just after the tree was found there. If a link takes the tree's
   place in that gap, the folders behind it are listed for the watch, but nothing in them is clamped.
-- **Stet's runtime** reads the system's memory limits from /proc and /sys as the program starts.
+- **Stet's runtime** reads the system's memory limits from /proc and /sys as the program starts. It also
+  reads any links on FILE's path then. If one is in the tree, that raises its access time, even in a
+  release whose build goes on to fail.
+- **FILE's path is checked just before the save.** A link that's swapped in between is followed. After
+  a release's build has failed, the check also misses a second mount of the tree.
+- **The report is written to a hidden file beside FILE,** which is then renamed. SIGKILL or a power cut
+  can leave that file behind, and the next report removes it.
 
 ## What's only tested
 That files and folders do get clamped, that unchanged files don't without `--release`, that a run ends,
@@ -122,4 +153,5 @@ The tests in src/ use a fake disk, compare the whole tool with a model of files 
 links, in both modes, and fail file calls one at a time. The scripts in test/ use real processes,
 descriptors and working folders, a mapped file, a build of 50,000 files, and one that keeps swapping
 folders for links. They also release that large tree, compare two builds' tar archives, and check by
-access times that nothing was read.
+access times that nothing was read. Others save a report of 20,000 lines, aim one at the tree by odd
+paths, and have four runs share one.
