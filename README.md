@@ -74,53 +74,53 @@ It exits with the build's status, as a shell reports it. If that's 0 but a file 
 couldn't be clamped, it names the file and exits with 125. A wrong command line exits with 2.
 
 ## What's proved
-The proofs take the answers of the system and of Stet's library as true.
+The proofs take the answers of the system and of Stet's library as true. What they say of exit code 0
+leaves out `--help`, which runs nothing and writes no report.
 
 **The times.** Apart from the report, a clamp is the tool's only way to change the disk, and it only
-sets times. Each time that the last look found after the epoch becomes the epoch, the other keeps its
-value, and a file with neither after the epoch isn't clamped. A folder is only clamped with `--release`,
-and only if its modification time is late. A pipe, a socket or a device never is. The mode, the epoch
-and the quiet interval are those that you gave.
+sets times. It lowers each time that it has just found late to the epoch, and keeps an early one. A file
+with no late time isn't clamped. A folder is only clamped with `--release`, and only if its modification
+time is late. A pipe, a socket or a device never is. Every clamp uses the epoch and the quiet interval
+that you gave.
 
 **The build goes first.** With `--release` and a command, nothing is clamped, and the tree isn't listed
 or watched, until the build has been seen to exit with 0.
 
-**When a file or a folder is clamped.**
+**A clamp waits until the file or folder has settled.**
 - It has the same inode and ctime as it had at least the quiet interval earlier.
-- The system answered then that it had no writer, and has just done so again, unless it's a symbolic
-  link or a folder.
-- A write or a writer's close that the tool has read from the watch starts that interval again, for
-  the name that the writer used. That it does so for the file's other hard links is only tested.
-- An entry that the watch reports as added, removed or renamed starts its folder's interval again.
-  Working out which folder that is from the entry's path is only tested.
+- The system said then that it had no writer, and has just said so again. A symbolic link or a folder
+  needs no such check.
+- The interval starts again when the tool learns from its watch that the file was written, or closed by
+  a writer. That it also starts again for the file's other hard links is only tested.
+- A folder's interval starts again when the tool learns that an entry was added, removed or renamed.
 
-**Links.** Files are only listed and clamped below a folder that was found, without following a link,
-at a place that was fixed before the build started. From there they're reached by calls that follow
-no link. That the place is the one which TREE named is only tested.
+**Links.** The tree's place is fixed before the build starts. Files are only listed and clamped below a
+folder that was found at that place, and no link is followed from that folder to a file.
 
-**What it looks at.** Its code makes no call that reads a file's contents. Outside the tree, it lists
-only /proc/self/fd and asks about the entries there, starts the build, and looks for the tree. For that
-it asks which names are links and where they lead, and opens the tree's path, `.` and `/`. That those
-names are the ones on the tree's path is only tested. It also looks in order to write the report. That
-those looks stay on FILE's path and the tree's is only tested.
+**What it looks at.** Its code makes no call that reads a file's contents. Outside the tree, it only
+looks in order to find the tree, start the build, learn from /proc/self/fd which files it was given
+open, and write the report.
 
-**The report.** The tool saves one file at most, which is the one that `--report` names, and only once
-the run has been summed up. With `--report`, exit code 0 means that this save succeeded, with the text
-made from the closing lines and nothing else. That this text is byte for byte what's printed is only
-tested. A release only saves after a check has found FILE to be outside the tree. That the check is
-right, and the other reasons for refusing FILE, are only tested.
+**The report.** The tool saves one file at most, and only once the run has been summed up. With
+`--report`, exit code 0 means that it handed this run's closing lines over to be saved as FILE, and
+that the save succeeded. That FILE then has all of those lines as they were printed, and nothing else,
+is only tested. A release only saves after a check has found FILE to be outside the tree.
 
-**Success.** Apart from `--help`, an exit code of 0 means all of this:
+**Success.** An exit code of 0 means all of this:
 - The build, if there's a command, was seen to exit with 0.
-- The tool listed the tree after that, and after its last clamp, and no failure was reported but that
-  a name was gone.
-- Each file in that listing had neither time after the epoch, or was a pipe, a socket or a device, or
-  had the same name, inode and ctime as when the tool first listed the tree.
-- With `--release`, that listing was one of folders too, and had the tree's own. Nothing at all in it
-  had a late modification time, and no file or link had a late access time.
+- The tool listed the tree after that, and after its last clamp. The listing met no error, except for
+  names that had gone.
+- Each file in that listing had no late time, or was a pipe, a socket or a device, or was unchanged.
+  That means that it had the same name, inode and ctime as before the build started.
+- With `--release`, the listing had the folders too, including the tree's own. Nothing at all in it had
+  a late modification time, and no file or link had a late access time.
 
-**Failure.** If the build exits with another code, so does the tool. If a signal kills it, the code
-is 128 plus the signal, and if it can't be started, the code isn't 0.
+**Failure.** If the build exits with a code other than 0, the tool exits with that code. If a signal
+kills the build, the code is 128 plus the signal. If the build can't be started, the code isn't 0.
+
+**Working out paths is only tested,** in all of these rules. That covers which places TREE and FILE
+name, whether FILE is in the tree, which folder an entry belongs to, and that the tool's looks stay on
+those two paths.
 
 ## Where the proofs stop
 - **The checks and the clamp are separate system calls,** normally microseconds apart. A program that
@@ -138,16 +138,19 @@ is 128 plus the signal, and if it can't be started, the code isn't 0.
 - **Stet's runtime** reads the system's memory limits from /proc and /sys as the program starts. It also
   reads any links on FILE's path then. If one is in the tree, that raises its access time, even in a
   release whose build goes on to fail.
-- **FILE's path is checked just before the save.** A link that's swapped in between is followed. After
-  a release's build has failed, the check also misses a second mount of the tree.
+- **The rules on waiting are about clamps, and not the report.** That replaces FILE even if a program
+  has it open for writing, and what the program writes afterwards is lost.
+- **FILE's path is checked just before the save.** A link that's swapped in between is followed, so
+  the report can land in the tree and leave a release late, with exit code 0. After a release's build
+  has failed, the check also misses a second mount of the tree.
 - **The report is written to a hidden file beside FILE,** which is then renamed. SIGKILL or a power cut
   can leave that file behind, and the next report removes it.
 
 ## What's only tested
 That files and folders do get clamped, that unchanged files don't without `--release`, that a run ends,
 that a listing has every file and folder and describes it rightly, and that the command which runs is
-the one you gave. So are the summary, the signals, that a folder waits for nothing below it, and that a
-run fails if its tree is gone or its summary goes into the tree.
+the one you gave. So are the summary, the signals, the reasons for refusing FILE, that a folder
+waits for nothing below it, and that a run fails if its tree is gone or its summary goes into the tree.
 
 The tests in src/ use a fake disk, compare the whole tool with a model of files and one of folders and
 links, in both modes, and fail file calls one at a time. The scripts in test/ use real processes,
