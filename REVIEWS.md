@@ -91,3 +91,104 @@ Neither file names these:
 - **A tree with more folders than the system can watch is slower to release.** 250,000 folders with a file
   each took 96 s, where 500,000 files in one folder took 31 s with their build.
 - **A name of over about 1,000 bytes is cut short** in the closing lines, so two failures can read the same.
+
+## 2027-01-07, at 979de8f
+The code is as it was for the review above, so its bugs stand, and mine are numbered on from them. I
+ran the built program as root, on ext4 and tmpfs, and looked where that review didn't. I tried:
+- Odd and huge arguments, variables, durations and epochs, and 25 odd names for TREE.
+- TREE by `..`, by /proc, and by links or a working folder that the build moves or replaces.
+- Old folders that the build moves away, swaps and puts back.
+- A shell on a terminal, with Ctrl-C, Ctrl-Z, `bg` and `fg`. Also other signals, memory limits, and a
+  slow reader of standard error.
+- Builds by make, cargo, go and tar, immutable and leased files, O_TMPFILE, and a watch that fails midway.
+- 400,000 files with names of up to 200 bytes, 100,000 folders removed or moved, and a write during the
+  last listing.
+
+I didn't try another user, a second mount or a network disk either.
+
+### Bugs, worst first
+Each starts in an empty folder, after `mkdir out` and `export SOURCE_DATE_EPOCH=1000000000`.
+
+**6. With long file names, a release misses a rewrite, and exits with 0 though the tree is late.**
+The 5,000 names are as long as a SHA-256 in hex. The files in z only make a listing take longer.
+
+    mkdir out/z; (cd out/z; seq 300000 | xargs touch -d @5)
+    timeclamp --release out -- sh -c 'cd out; touch a $(seq -f %064.0f 5000)
+      (until [ "$(stat -c %Y a 0* | uniq)" = 1000000000 ]; do :; done; sleep .1; echo x >> a) &'
+    stat -c %Y out/a
+
+- Right: `a` is clamped again before the success (rules 5 and 8). It's written during the last listing.
+  README.md says that the watch is read after that, and only excuses a write that comes later still.
+- Seen: `0 still busy, 0 failed` and exit code 0, with `a` late, in 11 runs of 11 of this and two like it.
+  The write came 0.3 to 0.7 s before the tool ended.
+- With names of 8 digits (`%08.0f`), `a` was clamped again in 8 runs of 8. It also was without
+  `--release`, and under strace.
+
+**7. Without `--release`, an old file that nothing changed is clamped, if its folder was away.**
+
+    mkdir out/cache; echo x > out/cache/a
+    timeclamp out -- sh -c 'mv out prev; mkdir out; sleep 1; mv prev/cache out/'
+
+- Right: `1 unchanged`, and out/cache/a keeps its time. NOTES.md says that a file from before the run is
+  still unchanged after its folder was away for a while. It never had another name in the tree.
+- Seen: `1 clamped`, in every run, and the file's times are lost for good. Without the `sleep`, it's left
+  alone. So a clean build that keeps its cache gets either answer, depending on its speed.
+- It's also clamped if a copy stands in for the folder meanwhile:
+  `mv out/cache keep; cp -r keep out/cache; sleep 1; rm -r out/cache; mv keep out/cache`
+
+**8. One Ctrl-C can reach the build twice, and cut its cleanup short.** Type this at a terminal, and
+then press Ctrl-C once.
+
+    cat > build.py <<'END'
+    import os, time
+    try:
+        open("out/half", "w")
+        while True: pass
+    except KeyboardInterrupt:
+        time.sleep(.2); os.remove("out/half")
+    END
+    timeclamp --release out -- python3 build.py < /dev/null > log 2>&1
+
+- Right: the build gets one SIGINT, and removes out/half. NOTES.md says that SIGINT isn't passed on at a
+  terminal, which sends Ctrl-C to the build itself.
+- Seen: a second KeyboardInterrupt in the log, and out/half is left, in 10 runs of 10. It's left in none
+  of 10 without the tool, or without `< /dev/null`.
+- The signal also comes twice without `--release`, and with `< /dev/null 2>&1 | cat`. A build that was
+  asleep saw only one, and `make` still cleaned up.
+
+**9. If TREE is a link, moving the working folder fails the run.**
+
+    mkdir -p w/real; cd w; ln -s real out
+    timeclamp out -- sh -c 'mv ../w ../w2; touch out/a'
+
+- Right: `1 clamped` and exit code 0, as when `out` is a folder. NOTES.md says that a relative path starts
+  from the working folder wherever that's moved, and that TREE may be a link. It leads to the same folder.
+- Seen: `failed: "out": it's a symbolic link, which isn't followed`, nothing clamped, and exit code 125.
+  It's the same with `--release`.
+
+**10. If TREE is named by a descriptor, nothing is clamped.** Few users would meet this one.
+
+    timeclamp --release /dev/fd/7 7< out
+
+- Right: `1 clamped` and exit code 0, since any name in the path may be a link to a folder that exists.
+  /proc/self/cwd/out works.
+- Seen: `failed: .: access is denied`, and exit code 125. Files are denied too, in both modes.
+
+### For the owner to decide
+I saw all of these. Neither README.md nor NOTES.md warns of the first four.
+- **Without `--release`, a clamp fails a `tar` that's reading the file.** SPEC.md only waits for writers.
+  The build `head -c 100M /dev/urandom > out/app; tar -czf app.tgz out` got `file changed as we read it`
+  and exit code 1, in 4 runs of 4. It passes by itself, and with `--release`.
+- **Ctrl-C doesn't stop a bash script that runs the tool,** unless the script checks the exit code.
+  `bash -c 'timeclamp --release out -- sleep 9; echo next'` prints `next`, and doesn't without the tool.
+- **An epoch in the future is a success that clamps nothing.** With one in milliseconds, as from
+  `date +%s%3N`, a release counts everything as already early, and exits with 0.
+- **SIGQUIT or SIGUSR1 ends the tool with no summary,** even if the build handles the signal and finishes.
+
+They do name these, and the owner has accepted them, but each gives a bad result with exit code 0.
+- **Without `--`, a build's own `--release` is the tool's.** `timeclamp out echo build --release` ran
+  `echo build`, and clamped the old files too. `cargo build --release` has just that form.
+- **Clamping during `make` left a stale program,** when its library was rebuilt 1.5 s before the link step.
+- **A file that's hard-linked into the tree is clamped outside it too.** `ln src/a out/a` clamps src/a
+  without `--release` as well, though README.md only warns of that for a release.
+- **A build that moves the working folder aside and fills a new one** leaves the new one late, when TREE is `.`.
