@@ -16,7 +16,8 @@ but those about the report.
 2. A file that's already at or before the epoch isn't touched.
 3. No file is changed while it's open for writing.
 4. No file is changed before the quiet interval has passed since its last change.
-5. A file that changes after its clamp is clamped again before the tool reports success.
+5. A file that changes after its clamp is clamped again before the tool reports success. That includes
+   a change during the tool's last check of the tree, however many or long the names are.
 6. No symbolic link is followed out of the tree.
 7. A build that fails is never reported as a success: its status is the tool's.
 8. With `--release`, exit code 0 means that nothing in the tree, its own folder included, has a
@@ -67,6 +68,8 @@ but those about the report.
 - A new or changed file in the tree counts as failed if the tool was given it open for writing, by any
   descriptor. The one that its standard error goes to always does, since the summary changes it.
 - The last wait has no limit but `--max-wait` or a signal. What hasn't settled by then is "still busy".
+  If nothing is, but the tree changed during the last check in a way that calls for another, the tree
+  counts as failed (rule 5).
 - A folder that can't be read at the end counts as failed, and so does a tree that's missing then.
 - The build may create, remove or replace the tree. The tool never creates it.
 - A relative path without `..` starts from the working folder itself, wherever that's moved. If the

@@ -68,7 +68,8 @@ exits with 125 in place of 0. What was clamped stays clamped.
 At the end it waits for every file to settle, and prints its summary on standard error. A signal
 ends that wait early. In CI, set `--max-wait`, since a daemon or a `tee` that keeps a file in the tree
 open would otherwise keep it waiting. A constant reader can hold up the end too, since each read makes
-a file's access time late again. So can the tool itself, if TREE goes through a link inside the tree.
+a file's access time late again. So can the tool itself, if TREE goes through a link inside the tree,
+and a program that makes more changes during each listing than the system can queue, usually 16,384.
 
 It exits with the build's status, as a shell reports it. If that's 0 but a file is still busy or
 couldn't be clamped, it names the file and exits with 125. A wrong command line exits with 2.
@@ -131,8 +132,11 @@ those two paths.
   delay a clamp if the watch loses it, if the tree is being scanned, if it uses a hard link outside
   the tree, or if it's after the tool last read the watch. That's read before each batch of up to
   1,000 files.
-- **A listing takes time.** The tool reads the watch once more after its last one, which is only
-  tested. A program that goes on writing after that can still leave a file or a folder late.
+- **A listing takes time.** So after its last one, the tool reads all that the watch has queued, and
+  starts again if the watch lost anything. That's only tested. A program that writes later than that can
+  still leave a file or a folder late. So can one that writes during that listing in a way that the
+  watch can't see, by a memory map or a hard link outside the tree. If the tree can't be watched, a
+  second listing stands in, and a write during that one can be missed.
 - **The watch is set up by path,** just after the tree was found there. If a link takes the tree's
   place in that gap, the folders behind it are listed for the watch, but nothing in them is clamped.
 - **Stet's runtime** reads the system's memory limits from /proc and /sys as the program starts. It also
@@ -157,4 +161,5 @@ links, in both modes, and fail file calls one at a time. The scripts in test/ us
 descriptors and working folders, a mapped file, a build of 50,000 files, and one that keeps swapping
 folders for links. They also release that large tree, compare two builds' tar archives, and check by
 access times that nothing was read. Others save a report of 20,000 lines, aim one at the tree by odd
-paths, and have four runs share one.
+paths, and have four runs share one. One stops the tool in its last listing, and rewrites a file behind
+up to 20,000 other changes.

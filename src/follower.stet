@@ -1,7 +1,7 @@
 // Follows the output tree, and clamps its files as they settle.
 //
-// The watch only makes the clamps prompt. It misses reads, writes through a memory map and writes
-// by another hard link, so a run ends with a `sweep`, which looks at every file.
+// The watch makes the clamps prompt. It misses reads, writes through a memory map and writes by
+// another hard link, so a run ends with a `check`, which looks at every file.
 import file_watch { TreeWatch }
 import io
 import system { Setting, Stat }
@@ -25,6 +25,17 @@ const batch_size = 1000
 
 // How long to pause between sweeps, if the tree can't be watched.
 const polling_gap = 1s
+
+// A read takes all the changes that are queued, or at least 240 of them. So this many get past any
+// that were there before the first, even if Linux queues 200 times its usual 16,384. Without a
+// limit, a daemon that never pauses would keep the tool reading.
+const max_backlog_reads = 16_384
+
+// A read that's busy runs for a millisecond at each turn, and needs about ten for a full queue.
+const turns_for_a_read = 200
+
+// What a failure of the watch counts as.
+const watch_ended = Change { id: -1, kind: :watch_ended }
 
 // How changes are noticed.
 type Source =
@@ -86,9 +97,7 @@ pub fn Follower.wait(edit self) -> List<Change> {
   if @due.is_empty() { _ = tasks.sleep(gathering_time) }
   time = if @due.is_empty() { tick } else { 1ms }
   if edit @source is :watching(watch, _) {
-    return tasks.limit_waits(time, () => watch.next() else []) catch _ {
-      [Change { id: -1, kind: :watch_ended }]
-    }
+    return tasks.limit_waits(time, () => watch.next() else []) catch _ { [watch_ended] }
   }
 
   _ = tasks.sleep(time)
@@ -118,20 +127,97 @@ pub fn Follower.advance(edit self, changes: [Change]) {
   }
 
   top = @root.open() catch e { return @lose_tree(e) }
-  if changes.any(change => change.kind is :watch_ended) { @source = :detached }
   @note(top, changes)
 
-  if @needs_new_watch(top) {
-    @source = attach(@root.path, top)
+  if @mend_watch(top, changes) {
     @sweep()
   } else if @source is :polling(next_sweep) and Clock.monotonic() >= next_sweep {
     @sweep()
     @source = :polling(Clock.monotonic() + polling_gap)
-  } else if changes.any(change => change.kind is :events_lost) {
-    @sweep()
   }
 
   @clamp_due(top)
+}
+
+// Looks at every file in the tree, and returns whether there's nothing more to do. If it can't be
+// sure, then a file is waiting or `unreadable` says so, until the next check.
+pub fn Follower.check(edit self) -> Bool {
+  claim if result { @files.is_settled() }
+  claim if @files.is_settled() and @unreadable.is_empty() { agrees_with_last_listing(@files) }
+
+  // It takes note of all the changes that it has waited for.
+  claim after Follower.wait(_) returned batch {
+    any Follower.catch_up(_, first) returned _ { first == batch }
+  }
+
+  // This comes first, so that older changes aren't taken for ones that spoil the sweep.
+  _ = @catch_up([])
+  @sweep()
+  if not @files.is_settled() { return false }
+
+  // A file may have changed after the sweep had passed it.
+  if @source is not :watching(_, _) {
+    @sweep()
+  } else if not (@catch_up(@wait()) and @is_swept) {
+    if @files.is_settled() and @unreadable.is_empty() {
+      @unreadable = [@about_tree(io.error(@root.path, :changed))]
+    }
+
+    return false
+  }
+
+  @files.is_settled()
+}
+
+// Takes note of `first`, and of all the changes that are queued behind it. Returns false if some
+// may have been missed.
+fn Follower.catch_up(edit self, first: [Change]) -> Bool {
+  // A wait is only kept if none of those changes ends it.
+  claim every name, wait in @files.waiting {
+    wait.writer is :unchecked
+      or (outlasts(old @files, first, name, wait)
+        and every read_backlog(_) returned backlog { outlasts(old @files, backlog, name, wait) })
+  }
+
+  claim if result and @is_swept {
+    old @is_swept and @unreadable == old @unreadable and @files.keeps_track_of(old @files)
+  }
+
+  backlog = if edit @source is :watching(watch, _) { read_backlog(edit watch) } else { [] }
+  changes = first + backlog
+  top = @root.open() catch e {
+    @lose_tree(e)
+    return false
+  }
+
+  @note(top, changes)
+  not @mend_watch(top, changes) and not changes.any(change => change.kind is :unreadable)
+}
+
+// Reads until the watch has to wait. A time limit couldn't tell that from a busy machine, or from a
+// long run of changes that the watch leaves out, as it does those in a folder that has moved away.
+fn read_backlog(edit watch: TreeWatch) -> List<Change> {
+  claim every TreeWatch.next(_) returned read {
+    if read is some(batch) {
+      every change in batch { result.has(change) }
+    }
+  }
+
+  var changes = List<Change>()
+  for _ in 0..max_backlog_reads {
+    batch = tasks.cancel_when(
+      () => watch.next(),
+      () => {
+        for _ in 0..turns_for_a_read { _ = tasks.sleep(0s) }
+      },
+    ) catch _ {
+      return changes + [watch_ended]
+    }
+
+    changes.append(batch else break)
+  }
+
+  changes
 }
 
 // Looks at every file in the tree.
@@ -156,14 +242,25 @@ pub fn Follower.retry_failures(edit self) {
 fn Follower.lose_tree(edit self, take failure: io.Error) {
   @source = :detached
   @files.observe_all(Map(), Clock.monotonic())
-
-  // A release has a name for the tree's own folder. If there's no such folder, the path says more.
-  is_about_folder = @files.rules.is_release and not tree.is_gone(failure)
-  @unreadable = [
-    if is_about_folder { io.Error { ..failure, path: tree.label(tree.top_name) } } else { failure },
-  ]
+  @unreadable = [@about_tree(failure)]
   @is_swept = true
   @due.clear()
+}
+
+// A release has a name for the tree's own folder. If there's no such folder, the path says more.
+fn Follower.about_tree(self, take failure: io.Error) -> io.Error {
+  is_about_folder = @files.rules.is_release and not tree.is_gone(failure)
+  if is_about_folder { io.Error { ..failure, path: tree.label(tree.top_name) } } else { failure }
+}
+
+// Starts a new watch if one is needed. Returns whether any changes may have been missed.
+fn Follower.mend_watch(edit self, top: io.Folder, changes: [Change]) -> Bool {
+  if changes.any(change => change.kind is :watch_ended) or @needs_new_watch(top) {
+    @source = attach(@root.path, top)
+    return true
+  }
+
+  changes.any(change => change.kind is :events_lost)
 }
 
 fn Follower.needs_new_watch(self, top: io.Folder) -> Bool {

@@ -205,6 +205,15 @@ test "with too few watches, the tree is scanned instead" {
   expect is_clamped("out/lib/a") and not is_clamped("out/old") and Log.lines.size == 1
 }
 
+test "without a watch, a check still finds a file that was rewritten behind its listing" {
+  Fs.max_watches = 0
+  var follower = start()
+  before = file_details.metadata_in(top(), "old") else panic("the file is missing")
+  write("old")
+  FileInfo.stat_of.answer_next(:ok(before))
+  expect not follower.check() and follower.files.waiting.keys() == ["old"]
+}
+
 test "a file isn't taken for closed while the system can't tell" {
   var follower = start()
   writer = start_writing("a")

@@ -115,7 +115,7 @@ fn Session.follow(edit self, command: [Text], signals: SignalQueue) -> u8 {
   }
 }
 
-// Goes on until a sweep of the whole tree finds nothing to do, a signal arrives or time is up.
+// Goes on until a check of the whole tree finds nothing to do, a signal arrives or time is up.
 fn Session.settle(edit self, max_wait: Duration?, signals: SignalQueue) {
   claim if @follower.files.is_settled() and @follower.unreadable.is_empty() {
     follower.agrees_with_last_listing(@follower.files) and follower.has_listed_since_last_attempt()
@@ -123,18 +123,11 @@ fn Session.settle(edit self, max_wait: Duration?, signals: SignalQueue) {
 
   start = Clock.monotonic()
   @follower.retry_failures()
-  loop {
-    @follower.sweep()
-    if @should_give_up(start, max_wait) { return }
-    if @follower.files.is_settled() {
-      // The watch knows of a file that changed after the sweep had passed it.
-      @step(signals)
-      if @follower.files.is_settled() and @follower.is_swept { return }
-    }
-
-    while not @follower.files.is_settled() and not @should_give_up(start, max_wait) {
+  while not @follower.check() and not @should_give_up(start, max_wait) {
+    loop {
       @explain_long_wait(start)
       @step(signals)
+      if @follower.files.is_settled() or @should_give_up(start, max_wait) { break }
     }
   }
 }
