@@ -152,6 +152,17 @@ test "it clamps while the build runs, and exits with the build's status" {
   expect Exec.calls == [["make", "-j4", "{target}"]]
 }
 
+test "the build's options are its own, even without --" {
+  expect run("out make build --release --report x -- --help") == 0
+  expect Exec.calls == [["make", "build", "--release", "--report", "x", "--", "--help"]]
+  expect has_logged("0 clamped, 1 skipped (0 already early, 1 unchanged") and not io.exists("x")
+}
+
+test "an option straight after the tree is a wrong command line" {
+  expect run("out {each("--release -- make", "--help", "--quiet 5s", "-j4 make", "-", "---")}") == 2
+  expect has_logged("options go before TREE") and Exec.calls.is_empty()
+}
+
 test "it waits for a writer that outlives the build" {
   code = run_beside("out make", () => {
     _writer = start_writing("late")
