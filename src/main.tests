@@ -158,6 +158,44 @@ test "the build's options are its own, even without --" {
   expect has_logged("0 clamped, 1 skipped (0 already early, 1 unchanged") and not io.exists("x")
 }
 
+// The tool's own words, in each form that it might take them in, and others that a parser might
+// drop.
+table Word | text: Str {
+  release  | "--release"
+  report   | "--report"
+  joined   | "--report=saved"
+  epoch    | "--epoch=7"
+  quiet    | "--quiet=1h"
+  max_wait | "--max-wait=0s"
+  help     | "--help"
+  letter   | "-h"
+  unknown  | "--jobs"
+  dashes   | "--"
+  dash     | "-"
+  empty    | ""
+  spaced   | "a b"
+  plain    | "saved"
+}
+
+test "the build gets just the words that it was given, and none changes what the tool does" (
+  words: List<Word>,
+  has_dashes: Bool,
+) {
+  command = ["make"] + words.map(word => "{word.text}")
+  Env.arguments = if has_dashes { ["out", "--"] + command } else { ["out"] + command }
+  start = Clock.monotonic()
+  (code, _) = tasks.all(
+    () => main(),
+    () => {
+      pause(9.5s)
+      write("new")
+    },
+  )
+
+  expect code == 0 and Exec.calls == [command] and Clock.monotonic() - start < 15s
+  expect is_clamped("out/new") and not is_clamped("out/old") and not io.exists("saved")
+}
+
 test "an option straight after the tree is a wrong command line" {
   expect run("out {each("--release -- make", "--help", "--quiet 5s", "-j4 make", "-", "---")}") == 2
   expect has_logged("options go before TREE") and Exec.calls.is_empty()

@@ -46,6 +46,14 @@ build 125 'kill -TTIN $$'
 grep -q 'ended sh: it needed the terminal' err || fail "a build was ended without a word"
 [ "$(echo in | build 0 'cat; echo three >&3' 3>&1)" = "$(printf 'in\nthree')" ] || fail "lost a stream"
 
+# The build gets its words byte for byte. Nor does the runtime, which reads the command line for the
+# limits, take one for the report's path, and so read a link in the tree.
+rm -r out && mkdir out && ln -s ../away out/link && touch -h -d @5 out/link
+set -- --release --report out/link --report=out/link -- --help '' "$(printf 'x\377')"
+timeout 120 "$PROGRAM" out printf '%s|' "$@" > words 2> err || fail "the build's words: exit $?"
+printf '%s|' "$@" | cmp - words || fail "the build's words were changed"
+[ "$(stat -c %X out/link)" = 5 ] || fail "a word of the build's was taken for a path"
+
 # Odd names, an early file, a named pipe, and links that lead out.
 mkdir outside
 echo > outside/file
