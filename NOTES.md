@@ -28,6 +28,7 @@ but those about the report.
 11. With `--report`, exit code 0 means that FILE was given this run's closing lines, whole, and
     nothing else.
 12. Apart from its own messages, the report is all that the tool ever writes.
+13. The build gets exactly the words that it was given, and none of them changes what the tool does.
 
 ## Other rules
 ### With `--release`
@@ -89,7 +90,8 @@ but those about the report.
 - If the last wait lasts 5 s more than the quiet interval, the tool names one file that it's waiting for.
 - The build gets the tool's streams, descriptors and variables, except those that begin with `STET_`.
   `--epoch` doesn't set `SOURCE_DATE_EPOCH` for it.
-- Without `--`, the tool takes the command's options for its own, even `--help`.
+- A `--` with nothing after it is no command. After that one `--`, any word can name the program, even
+  another `--`.
 - A script with no `#!` line isn't run, though a shell would run it. The exit code is 126.
 
 ### With `--report`

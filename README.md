@@ -57,6 +57,12 @@ If the report isn't written, the tool prints `timeclamp: can't write the report:
 exits with 125 in place of 0. What was clamped stays clamped.
 
 ## Options and exit codes
+    timeclamp [OPTIONS] TREE [--] [COMMAND...]
+
+Options go before TREE. All that follows it, less one `--` straight after it, is the build, word for
+word. So in `timeclamp dist cargo build --release`, the `--release` is cargo's. Any other word that
+begins with `-` straight after TREE is a wrong command line.
+
 | Option | Meaning | Default |
 |-|-|-|
 | `--release` | Clamp the whole tree, and only once the build has succeeded | Off |

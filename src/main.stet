@@ -1,5 +1,5 @@
 // timeclamp [--release] [--epoch SECONDS] [--quiet DURATION] [--max-wait DURATION]
-//     [--report FILE] TREE [-- COMMAND...]
+//     [--report FILE] TREE [--] [COMMAND...]
 //
 // Clamps the times of all of TREE after a build, or of the files that are written in it as each one
 // settles.
@@ -23,21 +23,23 @@ import ./times { Epoch }
 import ./tree
 import ./waits { Wait }
 
-// To make a release, use --release. It runs COMMAND, which goes after --, and exits with its
-// status. If that succeeds, or there's no COMMAND, it lowers the times of every file, link and
-// folder in TREE to the release epoch. That changes everything late in TREE for good.
+// To make a release, use --release. It runs COMMAND, and exits with its status. If that succeeds,
+// or there's no COMMAND, it lowers the times of every file, link and folder in TREE to the release
+// epoch. That changes everything late in TREE for good.
 //
 // Without --release, it only clamps the files that are written in TREE, each once it's quiet and
 // closed, and with no COMMAND it watches until Ctrl-C. Clamping during a build can mislead make,
 // and leave a stale program.
+//
+// Options go before TREE. All that follows it, less one -- straight after it, is COMMAND.
 data Options {
-  tree: cli.File,       // the build's output folder
-  command: List<Text>,  // the build, and its arguments
-  release: Bool,        // clamp all of TREE, and only once COMMAND has succeeded
-  epoch: Epoch?,        // the release time, in seconds since 1970 (default: $SOURCE_DATE_EPOCH)
-  quiet: Quiet = 1s,    // how long a file has to go unchanged before it's clamped
-  max_wait: MaxWait?,   // how long to wait for files to settle at the end (default: no limit)
-  report: cli.File?,    // also save the closing lines to FILE, which belongs outside TREE
+  tree: cli.File,      // the build's output folder
+  command: cli.Rest,   // the build, and its arguments
+  release: Bool,       // clamp all of TREE, and only once COMMAND has succeeded
+  epoch: Epoch?,       // the release time, in seconds since 1970 (default: $SOURCE_DATE_EPOCH)
+  quiet: Quiet = 1s,   // how long a file has to go unchanged before it's clamped
+  max_wait: MaxWait?,  // how long to wait for files to settle at the end (default: no limit)
+  report: cli.File?,   // also save the closing lines to FILE, which belongs outside TREE
 }
 
 Options is cli.Cli {
@@ -66,6 +68,21 @@ fn choose_epoch(option: Epoch?) -> Epoch {
   seconds else fail cli.invalid("timeclamp", "--epoch or SOURCE_DATE_EPOCH is needed")
 }
 
+// `words` are all those that follow TREE.
+fn choose_command(words: [Text]) -> List<Text> {
+  claim if succeeds { result == command_in(words) }
+  claim fails == (words.size > 0 and words[0].starts_with("-") and words[0] != "--")
+
+  first = words.first() else return []
+  if first == "--" { return words[1..] }
+  if first.starts_with("-") { fail cli.invalid("timeclamp", "options go before TREE") }
+  words
+}
+
+spec fn command_in(words: [Text]) -> [Text] {
+  if words.size > 0 and words[0] == "--" { words[1..] } else { words }
+}
+
 fn main() -> u8 {
   // The next claims leave out a command line that's refused. Nothing is started then.
   claim cli.report never called or (Follower.start never called and exec.start never called)
@@ -73,7 +90,7 @@ fn main() -> u8 {
   // If there's a command, a success means that it was seen to exit with 0.
   claim if result == 0 {
     cli.report called
-      or (last cli.read<Options> returned options and options.command.is_empty())
+      or (last choose_command returned command and command.is_empty())
       or has_build_succeeded()
   }
 
@@ -118,6 +135,7 @@ fn main() -> u8 {
   }
 
   options = cli.read<Options>("timeclamp") catch e { return cli.report(e) }
+  command = choose_command(options.command.texts()) catch e { return cli.report(e) }
   epoch = choose_epoch(options.epoch) catch e { return cli.report(e) }
   rules = Rules {
     epoch,
@@ -132,7 +150,7 @@ fn main() -> u8 {
     return io.report(summary.own_failure, "timeclamp: {e}")
   }
 
-  session.run(follower, options.command, options.max_wait, options.report?.setting())
+  session.run(follower, command, options.max_wait, options.report?.setting())
 }
 
 // The claims of `clamp.attempt_in` cover every change to the disk, apart from the build's own and
@@ -210,6 +228,18 @@ claim before file_watch.watch_tree(path, _) {
   last Root.new returned root and path == root.path and Root.open returned _
 }
 
+// The build is all that follows TREE on the command line, less one -- straight after it.
+claim before choose_command(words) {
+  last cli.read<Options> returned options and words == options.command.texts()
+}
+
+claim before build.Build.start(program, arguments) {
+  last choose_command returned command
+    and command.size > 0
+    and program == command[0]
+    and arguments == command[1..]
+}
+
 // The tree's places are worked out once, from the path on the command line, before the build
 // starts.
 claim before Root.new(path) {
@@ -239,7 +269,8 @@ claim before file_watch.watch_tree(_, _) { is_past_any_release_build() }
 
 spec fn is_past_any_release_build() -> Bool {
   last cli.read<Options> returned options
-    and (not options.release or options.command.is_empty() or has_build_succeeded())
+    and last choose_command returned command
+    and (not options.release or command.is_empty() or has_build_succeeded())
 }
 
 spec fn has_build_succeeded() -> Bool {

@@ -53,7 +53,7 @@ fn has_logged(text: Str) -> Bool { Log.lines.any(line => line.contains(text)) }
 
 test "it watches until a signal, and then waits for the last file to settle" {
   Signals.after(2s, each(:int, :term, :hup))
-  code = run_beside("out --quiet 5s", () => {
+  code = run_beside("--quiet 5s out", () => {
     for name in ["new", "early"] { write(name) }
     set_times("early", at(5, 5))
   })
@@ -129,7 +129,7 @@ test "--epoch takes the place of the variable" {
 }
 
 test "a wrong command line exits with 2" {
-  expect run(each("", "out --epoch=-1", "out --epoch 1.5", "out --quiet 0s", "out --quiet 5")) == 2
+  expect run(each("", "--epoch=-1 out", "--epoch 1.5 out", "--quiet 0s out", "--quiet 5 out")) == 2
 }
 
 test "there has to be an epoch" {
@@ -194,6 +194,11 @@ test "the build gets just the words that it was given, and none changes what the
 
   expect code == 0 and Exec.calls == [command] and Clock.monotonic() - start < 15s
   expect is_clamped("out/new") and not is_clamped("out/old") and not io.exists("saved")
+}
+
+test "only one -- is dropped after the tree, and by itself it's no command" {
+  expect run("--release {each("out --", "-- out", "-- out --")}") == 0 and Exec.calls.is_empty()
+  expect run("out -- -- make") == 127 and has_logged("can't run --")
 }
 
 test "an option straight after the tree is a wrong command line" {
