@@ -70,6 +70,14 @@ build 0 'exec 3> out/slow; echo text >&3; (sleep 1; stat -c %Y out/slow > seen) 
 [ "$(cat seen)" -gt 1000000000 ] || fail "a file was clamped while it was open"
 expect_clamped out/slow
 
+# truncate opens each file without waiting, and so fails if the tool is checking it for writers. The
+# long interval is for a busy machine.
+rm -r out && mkdir out
+timeout 120 "$PROGRAM" --quiet 3s out -- \
+  sh -c 'cd out; for r in $(seq 40); do truncate -s $r $(seq 300) || exit 1; sleep .05; done' 2> err ||
+  fail "a build that rewrites its files exited with $?"
+grep -q '300 clamped' err || fail "wrong summary"
+
 # A daemon goes on writing to a named pipe until the tool has ended.
 build 0 'mkfifo out/pipe; touch running
   timeout 150 sh -c "while [ -e running ]; do echo; sleep 0.01; done" > out/pipe &
