@@ -132,6 +132,15 @@ fn attempt_in(folder: io.Folder, name: Str, wait: Wait, rules: Rules) -> Outcome
         and file.changed == wait.file.changed)
   }
 
+  // The check for writers can fail a build's open, so it too waits for the whole quiet interval.
+  claim before io.Folder.is_open_for_writing(_, _) {
+    rules.is_release
+      or ((last Clock.monotonic returned now and now - wait.since >= rules.quiet)
+        and (last tree.look(_, name) returned some(file)
+          and file.id == wait.file.id
+          and file.changed == wait.file.changed))
+  }
+
   // The clock is read first, then comes the look, and the check for writers is last.
   claim before file_details.set_metadata(_, _, _, _, _, _, _) {
     (after Clock.monotonic returned _ { tree.look called })

@@ -133,8 +133,13 @@ type Alias = a | b | c
 type Tenths = Int where 1 <= it <= 19
 type Visits = List<Visit> where it.size <= 6
 
-test "a file has one quiet interval, whichever of its names are used" (visits: Visits) {
-  var follower = start()
+test "a file is left in peace until it's quiet, whichever of its names are used" (
+  visits: Visits,
+  is_release: Bool,
+) {
+  io.remove("out/old")
+  var follower = Follower.start("out", Rules { epoch, quiet: 2s, is_release })
+  follower.run_for(0.1s)
   write("a")
   for name in ["b", "c"] { file_details.make_hard_link("out/a", "out/{name}") }
 
@@ -142,7 +147,7 @@ test "a file has one quiet interval, whichever of its names are used" (visits: V
     name = visit.name.name
     if visit.writes { write(name) } else { _ = top().open_to_write(name, durable: false) }
     follower.run_for(100ms * visit.pause)
-    expect FileControl.set_times_in never called
+    expect not is_clamped("out/a") and FileInfo.has_writer_in never called
   }
 
   follower.run_for(2.2s)
