@@ -1,6 +1,9 @@
 # Notes
 
 ## Open questions
+- **Should a release wait longer, to spare a job that its build left running?** It checks each file for
+  writers as soon as it finds it, so that it takes one quiet interval and not two. That one check could
+  fail an open by such a job. Once the file has been seen to change, rule 14 covers it.
 - **Should a report be allowed in the tree?** The ticket for `--report` doesn't say. Writing it there
   would break rule 8 or 9 in a release, and rule 2 or 5 if it replaced an early or clamped file, so
   it's refused in those cases. Otherwise it's written, and stays late. The other choices are to refuse
@@ -29,6 +32,7 @@ but those about the report.
     nothing else.
 12. Apart from its own messages, the report is all that the tool ever writes.
 13. The build gets exactly the words that it was given, and none of them changes what the tool does.
+14. A build that keeps rewriting a file within the quiet interval is never disturbed.
 
 ## Other rules
 ### With `--release`
@@ -59,8 +63,10 @@ but those about the report.
 ### In both modes
 - A change is a write, the close of a file that was open for writing, a rename, or anything else that
   moves the ctime, such as a chmod.
-- The quiet interval counts from when the file is first found closed, about 0.1 s after its last change.
-- A read that raises a clamped file's access time is put right at the end, after another quiet interval.
+- A file is first checked for writers once it has been unchanged for the quiet interval, or for about
+  0.1 s if that's longer. The interval then counts again, from when it's found closed. A link or a
+  folder needs no such check, and so takes one interval, as does a file that a release finds at rest.
+- A read that raises a clamped file's access time is put right at the end, after the file's wait again.
 - A symbolic link's own times are clamped. Pipes, sockets and devices are never touched or waited for,
   and are skipped as "special" unless `--release` fails them.
 - A hard link is the file itself, so a change by one name starts the quiet interval again for all.

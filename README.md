@@ -31,7 +31,8 @@ prints `timeclamp: the build failed, so nothing was clamped`.
 
 ## Clamping as files are written
 Without `--release`, it watches the tree and clamps each new or changed file as soon as that settles.
-It leaves folders and unchanged files alone. With no command, it watches until Ctrl-C, SIGTERM or SIGHUP.
+That takes two quiet intervals, one before it's checked for writers and one after. It leaves folders
+and unchanged files alone. With no command, it watches until Ctrl-C, SIGTERM or SIGHUP.
 
     $ timeclamp --epoch 1700000000 dist -- make
 
@@ -72,10 +73,11 @@ begins with `-` straight after TREE is a wrong command line.
 | `--report FILE` | Where to save the closing lines too | No report |
 
 At the end it waits for every file to settle, and prints its summary on standard error. A signal
-ends that wait early. In CI, set `--max-wait`, since a daemon or a `tee` that keeps a file in the tree
-open would otherwise keep it waiting. A constant reader can hold up the end too, since each read makes
-a file's access time late again. So can the tool itself, if TREE goes through a link inside the tree,
-and a program that makes more changes during each listing than the system can queue, usually 16,384.
+ends that wait early. In CI, set `--max-wait` to several quiet intervals or more, since a daemon or a
+`tee` that keeps a file in the tree open would otherwise keep it waiting. A constant reader can hold up
+the end too, since each read makes a file's access time late again. So can the tool itself, if TREE
+goes through a link inside the tree, and a program that makes more changes during each listing than
+the system can queue, usually 16,384.
 
 It exits with the build's status, as a shell reports it. If that's 0 but a file is still busy or
 couldn't be clamped, it names the file and exits with 125. A wrong command line exits with 2.
@@ -100,6 +102,10 @@ or watched, until the build has been seen to exit with 0.
 - The interval starts again when the tool learns from its watch that the file was written, or closed by
   a writer. That it also starts again for the file's other hard links is only tested.
 - A folder's interval starts again when the tool learns that an entry was added, removed or renamed.
+
+**So does the check for writers.** A file is only checked if it has the same inode and ctime as it had
+at least the quiet interval earlier. A release may check one sooner. That it only does so for a file
+that it has just found, and hasn't seen change, is only tested.
 
 **Links.** The tree's place is fixed before the build starts. Files are only listed and clamped below a
 folder that was found at that place, and no link is followed from that folder to a file.
@@ -134,6 +140,12 @@ those two paths.
   opens the file in that gap has it clamped under it, and the file is clamped again after it's closed.
   One that gives the file an earlier time in that gap has that time raised to the epoch. In a race against
   `--quiet 1ms`, that happened to 2 of 61,000 opens and 2 of 40,000 early times, with exit code 0.
+- **The check for writers can get in the way of an open.** It takes a lease on the file, normally for
+  microseconds. An open for writing waits for that, or fails with "Resource temporarily unavailable" if
+  it uses O_NONBLOCK, as `truncate` does. A file that keeps being rewritten within the quiet interval
+  isn't checked. Any other is, twice, about one and two intervals after its last change, so raise
+  `--quiet` if your build comes back to its files then. A release makes its first check as soon as it
+  finds a file, which can meet a job that the build left running.
 - **Only the watch shows a writer that comes and goes without moving the ctime.** So that doesn't
   delay a clamp if the watch loses it, if the tree is being scanned, if it uses a hard link outside
   the tree, or if it's after the tool last read the watch. That's read before each batch of up to

@@ -133,8 +133,9 @@ fn attempt_in(folder: io.Folder, name: Str, wait: Wait, rules: Rules) -> Outcome
   }
 
   // The check for writers can fail a build's open, so it too waits for the whole quiet interval.
+  // A release, whose build is over, makes one check sooner.
   claim before io.Folder.is_open_for_writing(_, _) {
-    rules.is_release
+    (rules.is_release and wait.is_first_sight)
       or ((last Clock.monotonic returned now and now - wait.since >= rules.quiet)
         and (last tree.look(_, name) returned some(file)
           and file.id == wait.file.id
@@ -168,7 +169,7 @@ fn attempt_in(folder: io.Folder, name: Str, wait: Wait, rules: Rules) -> Outcome
   claim if succeeds { result.is_justified(rules) }
 
   // The clock is read before the look, so that the two looks span the whole interval.
-  if not wait.is_over(Clock.monotonic(), rules.quiet) { return :waiting(wait) }
+  if not wait.is_over(Clock.monotonic(), rules.quiet, rules.is_release) { return :waiting(wait) }
   file = tree.look(folder, name, with_folders: rules.is_release) else return :gone
   if not file.is_unchanged_since(wait.file) { return wait_again(file) }
   if file.is_special() { return :settled(file, rules.judge_special(file)) }

@@ -41,7 +41,8 @@ test "a change that nobody reported starts the interval again" {
   write("a")
   second = wait_of(attempt_after(1s, "a", first))
   expect second.since == Clock.monotonic() and not is_clamped("out/a")
-  third = wait_of(attempt_after(50ms, "a", second))
+  expect attempt_after(1999ms, "a", second) == :waiting(second)
+  third = wait_of(attempt_after(1ms, "a", second))
   expect attempt_after(1999ms, "a", third) == :waiting(third)
   expect attempt_after(1ms, "a", third) is :settled(_, :clamped)
 }

@@ -11,6 +11,7 @@ with Fs, Disk, Disks, FileInfo, FileControl = disk_with(["out/old", "secrets/key
   Watch = FakeWatch.new(),
   Log = FakeLog.new()
 
+// A file is first checked for writers after one quiet interval, and clamped after another.
 fn start() -> Follower { Follower.start("out", Rules { epoch, quiet: 2s }) }
 
 fn Follower.run_for(edit self, time: Duration) {
@@ -25,7 +26,7 @@ test "new files are clamped once, at any depth, and an old one is left alone" {
   top().make_folders("lib/deep")
   for name in ["a", "lib/deep/b"] { write(name) }
 
-  follower.run_for(1.9s)
+  follower.run_for(3.9s)
   expect FileControl.set_times_in never called
   follower.run_for(10s)
   expect is_clamped("out/a") and is_clamped("out/lib/deep/b") and not is_clamped("out/old")
@@ -35,11 +36,11 @@ test "new files are clamped once, at any depth, and an old one is left alone" {
 test "a file is clamped again after it's rewritten or touched" {
   var follower = start()
   write("old")
-  follower.run_for(3s)
+  follower.run_for(5s)
   expect is_clamped("out/old")
 
   if each(true, false) { write("old") } else { set_times("old", at(epoch + 9, epoch + 9)) }
-  follower.run_for(1.9s)
+  follower.run_for(3.9s)
   expect not is_clamped("out/old")
   follower.run_for(1s)
   expect is_clamped("out/old")
@@ -50,7 +51,7 @@ test "a file is clamped only after its writer closes it" {
   writer = start_writing("a")
   follower.run_for(11s)
   _ = take writer
-  follower.run_for(1.9s)
+  follower.run_for(3.9s)
   expect not is_clamped("out/a")
   follower.run_for(1s)
   expect is_clamped("out/a")
@@ -62,7 +63,7 @@ test "a file is clamped only after its writer closes it" {
 test "a close that the watch hasn't reported yet still gets its quiet interval" {
   var follower = start()
   writer = start_writing("a")
-  follower.run_for(1.9s)
+  follower.run_for(3.9s)
   _ = tasks.sleep(0.2s)
   _ = take writer
   follower.advance([])
@@ -72,9 +73,9 @@ test "a close that the watch hasn't reported yet still gets its quiet interval" 
 test "a writer that comes and goes without a trace starts the interval again" {
   var follower = start()
   write("a")
-  follower.run_for(1.9s)
+  follower.run_for(3.9s)
   _ = top().open_to_write("a", durable: false)
-  follower.run_for(1.9s)
+  follower.run_for(3.9s)
   expect FileControl.set_times_in never called
   follower.run_for(1s)
   expect is_clamped("out/a")
@@ -90,7 +91,7 @@ test "a file that changes between falling due and its turn waits again" {
   [reopened, removed] = copy follower.due else panic("two files are left for the next batch")
   _ = top().open_to_write(reopened, durable: false)
   top().remove(removed, durable: false)
-  follower.run_for(1.9s)
+  follower.run_for(3.9s)
   expect not is_clamped("out/{reopened}") and not follower.files.has_file(removed)
   follower.run_for(1s)
   expect is_clamped("out/{reopened}") and follower.files.is_settled()
@@ -99,9 +100,9 @@ test "a file that changes between falling due and its turn waits again" {
 test "a file that's renamed is clamped under its new name" {
   var follower = start()
   write("a.tmp")
-  follower.run_for(each(1s, 5s))
+  follower.run_for(each(1s, 7s))
   top().rename("a.tmp", "a")
-  follower.run_for(3s)
+  follower.run_for(5s)
   expect is_clamped("out/a") and follower.verdict("a") == :clamped
   expect follower.files.done.keys().sorted() == ["a", "old"]
 }
@@ -110,7 +111,7 @@ test "two names of one file don't keep waking each other" {
   var follower = start()
   write("a")
   file_details.make_hard_link("out/a", "out/b")
-  follower.run_for(7s)
+  follower.run_for(11s)
   expect follower.files.is_settled() and FileControl.set_times_in.calls.size == 1
   expect follower.verdict("a") == :clamped and follower.verdict("b") == :clamped
 }
@@ -119,9 +120,9 @@ test "a writer's close by one name starts the interval again for the other" {
   var follower = start()
   write("a")
   file_details.make_hard_link("out/a", "out/b")
-  follower.run_for(1.9s)
+  follower.run_for(3.9s)
   _ = top().open_to_write("b", durable: false)
-  follower.run_for(1.9s)
+  follower.run_for(3.9s)
   expect FileControl.set_times_in never called
   follower.run_for(1s)
   expect is_clamped("out/a")
@@ -150,7 +151,7 @@ test "a file is left in peace until it's quiet, whichever of its names are used"
     expect not is_clamped("out/a") and FileInfo.has_writer_in never called
   }
 
-  follower.run_for(2.2s)
+  follower.run_for(4.2s)
   expect is_clamped("out/a")
 }
 
@@ -159,7 +160,7 @@ test "nothing is clamped through a link to a folder" {
   file_details.make_symlink("../secrets", "out/link")
   follower.run_for(1s)
   follower.sweep()
-  follower.run_for(3s)
+  follower.run_for(5s)
   expect is_clamped("out/link") and not is_clamped("secrets/key")
 }
 
@@ -167,7 +168,7 @@ test "when events are lost, a sweep finds the files" {
   var follower = start()
   Fs.files["out/unreported"] = []
   follower.advance([Change { id: -1, kind: :events_lost }])
-  follower.run_for(3s)
+  follower.run_for(5s)
   expect is_clamped("out/unreported") and not is_clamped("out/old")
 }
 
@@ -179,11 +180,11 @@ test "a tree that's removed and made again is still followed" {
   follower.run_for(each(0s, 5s))
   io.make_folders("out")
   write("old")
-  follower.run_for(3s)
+  follower.run_for(5s)
   expect is_clamped("out/old")
 
   write("b")
-  follower.run_for(3s)
+  follower.run_for(5s)
   expect is_clamped("out/b") and follower.unreadable.is_empty()
   expect follower.files.done.keys().sorted() == ["b", "old"]
 }
@@ -194,7 +195,7 @@ test "a tree is found again after the folder above it is replaced" {
   io.rename("work", "backup")
   io.make_folders("work/out")
   io.save("work/out/a", "text")
-  follower.run_for(3s)
+  follower.run_for(5s)
   expect is_clamped("work/out/a")
 }
 
@@ -204,7 +205,7 @@ test "with too few watches, the tree is scanned instead" {
   top().make_folders("lib")
   follower.run_for(1s)
   write("lib/a")
-  follower.run_for(1.9s)
+  follower.run_for(3.9s)
   expect not is_clamped("out/lib/a")
   follower.run_for(2s)
   expect is_clamped("out/lib/a") and not is_clamped("out/old") and Log.lines.size == 1
@@ -223,12 +224,12 @@ test "a file isn't taken for closed while the system can't tell" {
   var follower = start()
   writer = start_writing("a")
   FileInfo.has_writer_in.answer_next(:unknown)
-  follower.run_for(1.9s)
+  follower.run_for(3.9s)
   _ = tasks.sleep(0.3s)
   _ = take writer
   follower.advance([])
   expect FileControl.set_times_in never called
-  follower.run_for(3s)
+  follower.run_for(5s)
   expect is_clamped("out/a")
 }
 
@@ -238,7 +239,7 @@ test "if the system can never tell, a late file fails and an early one is skippe
   set_times("early", at(5, 5))
   for _ in 0..4 { FileInfo.has_writer_in.answer_next(:unknown) }
 
-  follower.run_for(3s)
+  follower.run_for(5s)
   expect follower.verdict("late") == :failed(:writers_unknown) and not is_clamped("out/late")
   expect follower.verdict("early") == :already_early
 }
@@ -248,7 +249,7 @@ test "an old file is left alone after the tree couldn't be opened for a moment" 
   Fs.denied = ["out"]
   follower.run_for(0.1s)
   Fs.denied = []
-  follower.run_for(3s)
+  follower.run_for(5s)
   expect not is_clamped("out/old") and follower.verdict("old") == :unchanged
 }
 
@@ -301,7 +302,7 @@ test "whatever hides the files for a while, just those that changed are clamped"
 
   follower.retry_failures()
   follower.sweep()
-  follower.run_for(3s)
+  follower.run_for(5s)
   expect not is_clamped("out/old") and follower.verdict("old") == :unchanged
   expect not is_clamped("out/lib/kept") and follower.verdict("lib/kept") == :unchanged
   expect is_clamped("out/lib/written") and is_clamped("out/lib/reopened") == can_watch
@@ -318,7 +319,7 @@ fn start_during(change: fn() fails io.Error) -> Follower {
 
 test "a file that's moved in during the first listing is new" {
   var follower = start_during(() => io.rename("secrets/key", "out/a"))
-  follower.run_for(3s)
+  follower.run_for(5s)
   expect is_clamped("out/a") and not is_clamped("out/old")
 }
 
@@ -342,7 +343,7 @@ test "every kind of change counts, from the moment that the watch begins" {
   is_during_start = each(true, false)
   var follower = if is_during_start { start_during(() => apply(change)) } else { start() }
   if not is_during_start { apply(change) }
-  follower.run_for(3s)
+  follower.run_for(5s)
   expect is_clamped("out/old")
 }
 
@@ -355,7 +356,7 @@ test "so do the files of a folder that's made, moved in or renamed" {
     write("lib/key")
   })
 
-  follower.run_for(3s)
+  follower.run_for(5s)
   expect is_clamped("out/lib/key") and not is_clamped("out/old")
 }
 

@@ -94,7 +94,11 @@ pub fn Ledger.has_turned_late(self, name: Str, file: Snapshot) -> Bool {
 
 // The files that are ready for an attempt.
 pub fn Ledger.due(self, now: MonotonicTime) -> List<Text> {
-  @waiting.filter_map((name, wait) => if wait.is_over(now, @rules.quiet) { name } else { none })
+  @waiting.filter_map((name, wait) => if wait.is_over(now, @rules.quiet, @rules.is_release) {
+    name
+  } else {
+    none
+  })
 }
 
 // Notes that a file has changed, even if no look shows it.
@@ -111,9 +115,7 @@ pub fn Ledger.restart(edit self, name: Str, file: Snapshot, now: MonotonicTime) 
 pub fn Ledger.restart_links(edit self, ids: Set<FileId>, now: MonotonicTime) {
   if ids.is_empty() { return }
   for _, edit wait in @waiting {
-    if wait.writer is not :unchecked and ids.has(wait.file.id) {
-      wait = Wait.unchecked(wait.file, now)
-    }
+    if ids.has(wait.file.id) { wait = Wait.unchecked(wait.file, now) }
   }
 }
 
@@ -141,7 +143,13 @@ pub fn Ledger.observe_all(edit self, files: Map<Text, Snapshot>, now: MonotonicT
 
   @waiting.retain((name, _) => files.has(name))
   @done.retain((name, _) => files.has(name))
-  for name, file in files { @observe(name, file, now) }
+  for name, file in files {
+    if @rules.is_release and not @waiting.has(name) and not @done.has(name) {
+      @record(name, :waiting(Wait.unchecked(file, now, is_first_sight: true)))
+    } else {
+      @observe(name, file, now)
+    }
+  }
 }
 
 pub fn Ledger.forget_failures(edit self) {

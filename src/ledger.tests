@@ -43,7 +43,7 @@ test "a change starts the wait again, and so does a write that left no trace" {
   ledger.observe("a", written(2), time(2))
   expect ledger.waiting["a"] == Wait.unchecked(written(2), time(2))
   ledger.restart("a", written(2), time(3))
-  expect ledger.due(time(3)).is_empty() and ledger.due(time(4)) == ["a"]
+  expect ledger.due(time(4)).is_empty() and ledger.due(time(5)) == ["a"]
 }
 
 test "a file from before the run only waits once it changes" {

@@ -14,6 +14,8 @@ fn commands() -> FakeExec {
   var fake = FakeExec.new()
   fake.register("make", Script { steps: [:sleep(10s)] })
   fake.register("make", Script { steps: [:sleep(10s)], code: 3 }, ["broken"])
+  fake.register("slow", Script { steps: [:sleep(15s)] })
+  fake.register("slow", Script { steps: [:sleep(15s)], code: 3 }, ["broken"])
   fake.register("brief", Script { steps: [:sleep(1.1s)] })
   fake.register("notes.txt", Script { runnable: false })
   fake
@@ -725,6 +727,7 @@ table Pause | tenths: Int {
   brief     | 1
   almost    | 9
   long      | 15
+  longer    | 25
 }
 
 // `times` are those that the build left at `changed_at`.
@@ -791,14 +794,15 @@ fn Model.apply(edit self, step: Step) {
   }
 }
 
-fn Output.is_falling_due(self) -> Bool { 1s <= Clock.monotonic() - @changed_at <= 1.2s }
+fn Output.is_falling_due(self) -> Bool { 2s <= Clock.monotonic() - @changed_at <= 2.2s }
 
 fn lowered(times: Times) -> Times {
   limit = FileTime.from_seconds(epoch)
   Times { modified: min(times.modified, limit), accessed: min(times.accessed, limit) }
 }
 
-// The quiet interval is one second, and the tool gets a fifth of a second more to act.
+// The quiet interval is one second. A file gets two and a folder one, and the tool gets a fifth of
+// a second more to act.
 fn Model.check(self) {
   folder_quiet_for = Clock.monotonic() - @folder_changed_at
   if not @is_release or folder_quiet_for < 1s {
@@ -811,7 +815,7 @@ fn Model.check(self) {
     quiet_for = Clock.monotonic() - output.changed_at
     if output.writer is not none or quiet_for < 1s {
       expect times_of("out/{name}") == output.times
-    } else if quiet_for > 1.2s {
+    } else if quiet_for > 2.2s {
       expect times_of("out/{name}") == lowered(output.times)
     }
   }
@@ -827,7 +831,7 @@ fn check_against_model(steps: [Step], is_release: Bool) {
       for step in steps { model.apply(step) }
 
       if not is_release { Signals.after(0s, :int) }
-      model.apply(:pause(:long))
+      model.apply(:pause(:longer))
       for file in Name.all { model.apply(:close(file)) }
     },
     () => run(if is_release { "--release out" } else { "out" }),
@@ -844,7 +848,9 @@ test "a release matches that model too" (steps: List<Step>) {
 }
 
 test "a writer closes its file just as the quiet interval ends" {
-  check_against_model([:open(:b), :pause(:brief), :pause(:almost), :close(:b)], each(false, true))
+  interval: List<Step> = [:pause(:brief), :pause(:almost)]
+  pauses = if each(false, true) { interval } else { interval + interval }
+  check_against_model([Step.open(:b)] + pauses + [:close(:b)], each(false, true))
 }
 
 // A second model, of folders. The tree is `work/out`, and `outside` has the same names, so that a
@@ -857,7 +863,7 @@ table Level | path: Str {
 
 type FolderStep = fill | remove(Level) | link(Level) | move_away_and_back(Level) | pause(Pause)
 
-// The build runs for 10 s, so these have to be over in 9.
+// The build runs for 15 s, so these have to be over in 14.
 type FolderSteps = List<FolderStep> where it.size <= 5
 
 const outputs: List<Text> = ["work/out/a", "work/out/lib/b"]
@@ -911,7 +917,7 @@ test "whatever becomes of the folders, the tree's files are clamped and no other
       pause(1s)
       for step in steps { apply_to_folders(step, edit depth) }
     },
-    () => run("{option} work/out make {if is_broken { "broken" } else { "" }}"),
+    () => run("{option} work/out slow {if is_broken { "broken" } else { "" }}"),
   )
 
   expect outside.map(name => tree.look(here, name, with_folders: true)) == untouched

@@ -13,13 +13,15 @@ pub type Wait {
   pub readonly file: Snapshot,
   pub readonly since: MonotonicTime,
   pub readonly writer: Writer,
+  // A listing has just found the file, and it hasn't been seen to change.
+  pub readonly is_first_sight: Bool = false,
 }
 
 // No clamp can follow from this wait, whatever `now` is.
-pub fn Wait.unchecked(file: Snapshot, now: MonotonicTime) -> Wait {
+pub fn Wait.unchecked(file: Snapshot, now: MonotonicTime, is_first_sight: Bool = false) -> Wait {
   claim result.writer is :unchecked
 
-  Wait { file, since: now, writer: :unchecked }
+  Wait { file, since: now, writer: :unchecked, is_first_sight }
 }
 
 // This is for `clamp.attempt` alone, as a claim in main.stet says.
@@ -27,10 +29,14 @@ pub fn Wait.checked(file: Snapshot, now: MonotonicTime, writer: Writer) -> Wait 
   Wait { file, since: now, writer }
 }
 
-// A check for writers takes a brief lease, which can get in the way of an open. So it isn't made
-// right after a change, when the build is likeliest to open the file again.
-const first_check_delay = 50ms
+// No attempt comes right after a change, when the build is likeliest to open the file again.
+const first_attempt_delay = 50ms
 
-pub fn Wait.is_over(self, now: MonotonicTime, quiet: Duration) -> Bool {
-  now - @since >= if @writer is :unchecked { first_check_delay } else { quiet }
+// A check for writers takes a brief lease, under which an open that won't wait fails. So even the
+// first check waits for the file to be quiet, except for one that a release's build has left.
+pub fn Wait.is_over(self, now: MonotonicTime, quiet: Duration, is_release: Bool) -> Bool {
+  waited = now - @since
+  if @writer is not :unchecked { return waited >= quiet }
+  is_harmless = @file.kind is not :file or (is_release and @is_first_sight)
+  waited >= first_attempt_delay and (is_harmless or waited >= quiet)
 }
