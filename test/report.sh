@@ -81,6 +81,21 @@ expect_as_printed report
 mkdir work
 (cd work; check 125 '' "in the tree" --release --report ../out/new ../out -- mv ../work ../away/work)
 
+# Nor is a report written in the tree without --release, where it could destroy a log.
+start_afresh
+echo old > out/log
+check 125 '' "can't write the report" --report out/log out -- \
+  sh -c 'exec 3>> out/log; (sleep 1; echo more >&3; touch done) > /dev/null 2>&1 &'
+check 125 'old\nmore' "can't write the report" --report out/new out -- \
+  sh -c 'until [ -e done ]; do sleep 0.1; done; cat out/log'
+[ ! -e out/new ] || fail "a report was written in the tree"
+
+# A path that leads nowhere leaves the link that it names alone.
+start_afresh
+check 125 '' "can't write the report" --release --report out/missing/../l out -- \
+  sh -c 'mkdir away && ln -s ../away out/l'
+check 0 '1000000000 1000000000' '1 unchanged' out -- stat -c '%Y %X' out/l
+
 # Devices and streams.
 start_afresh
 for stream in /dev/stdout /dev/stderr /dev/fd/3; do
@@ -88,7 +103,12 @@ for stream in /dev/stdout /dev/stderr /dev/fd/3; do
 done
 check 125 '' 'the disk is full' --report /dev/full out true
 check 125 '' 'standard error goes there' --report "$err" out true
-tool --report /dev/null out true 2> /dev/null || fail "/dev/null was refused"
+echo earlier > ci.log
+code=0
+tool --report ci.log out -- echo built >> ci.log 2> "$err" || code=$?
+[ $code = 125 ] && [ "$(xargs < ci.log)" = 'earlier built' ] || fail "standard output's log: exit $code"
+grep -q "can't write the report: standard output goes there" "$err" || fail "no reason was given"
+tool --report /dev/null out true > /dev/null 2>&1 || fail "/dev/null was refused"
 mkfifo unread
 check 125 '' "it's a pipe" --report unread out true
 
