@@ -50,7 +50,7 @@ fn text_of(lines: [LogLine]) -> Text { lines.map(line => "{line}\n").join("") }
 
 // Fails if a report at this path would break a rule.
 fn check(file: Setting, follower: Follower) {
-  claim if succeeds and follower.files.rules.is_release {
+  claim if succeeds {
     last follow_links(file) returned place and last is_in_tree(place) returned false
   }
 
