@@ -4,16 +4,12 @@
 - **Should a release wait longer, to spare a job that its build left running?** It checks each file for
   writers as soon as it finds it, so that it takes one quiet interval and not two. That one check could
   fail an open by such a job. Once the file has been seen to change, rule 14 covers it.
-- **Should a report be allowed in the tree?** The ticket for `--report` doesn't say. Writing it there
-  would break rule 8 or 9 in a release, and rule 2 or 5 if it replaced an early or clamped file, so
-  it's refused in those cases. Otherwise it's written, and stays late. The other choices are to refuse
-  it always, or to clamp it after the totals, which then wouldn't describe the tree.
 
 ## Rules that must always hold
 With `--release`, rules 1 to 6 are about folders too, except that listing a folder raises its access
 time. The rules on times are about the tree, so a report outside it has the time of its writing.
 README.md gives the limits of these rules, under "Where the proofs stop". The owner has accepted all
-but those about the report.
+but those about the last listing and the check for writers, which are new.
 
 1. A file's times are only ever lowered to the epoch, and never raised.
 2. A file that's already at or before the epoch isn't touched.
@@ -33,6 +29,7 @@ but those about the report.
 12. Apart from its own messages, the report is all that the tool ever writes.
 13. The build gets exactly the words that it was given, and none of them changes what the tool does.
 14. A build that keeps rewriting a file within the quiet interval is never disturbed.
+15. No report is written in the tree, and one that's refused leaves every clamp as it was.
 
 ## Other rules
 ### With `--release`
@@ -107,10 +104,9 @@ but those about the report.
   contents, and FILE's folder has to be writable. A write that fails never leaves a part of a report.
 - FILE's path is followed at the end of the run. A link outside the tree is followed, and stays a
   link. One in the tree isn't, wherever it leads, and the report is refused (rules 6 and 8).
-- Without `--release`, a FILE in the tree has to be a new name, or a file from before the run that's
-  unchanged and has a late modification time (rules 1 to 5). The totals describe the tree as it was
-  before the report.
+- The tree's own path counts as in the tree, even if nothing is there. A hard link outside the tree to
+  a file in it doesn't, since only that name is replaced.
 - FILE may be /dev/null or a terminal. A pipe is refused, since a wait for its reader might never end.
-  So are /dev/stdout, /dev/fd/3 and the like, and the file that standard error goes to, since the build
-  shares those (rule 11).
+  So are /dev/stdout, /dev/fd/3 and the like, and the files that standard output and standard error go
+  to, since the build shares those (rule 11).
 - SIGINT, SIGTERM and SIGHUP are ignored while the report is written.

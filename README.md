@@ -49,10 +49,9 @@ the "still busy" and "failed" lines and the totals, or the line that says that a
 FILE is only created or replaced at the end, so the build can read the last report, or make FILE's
 folder. The tool makes no folder. A run with no closing lines leaves FILE as it was.
 
-**Keep FILE outside the tree.** A release refuses to write it there, since that would leave the tree
-late. Without `--release` it's written and stays late, unless it would replace a file that's new,
-changed or early. Also refused are a path through a link in the tree, a pipe, a stream such as
-/dev/stdout, and the file that standard error goes to.
+**FILE has to be outside the tree,** in both modes. Also refused are a path through a link in the tree,
+a pipe, a stream such as /dev/stdout, and the file that standard output or standard error goes to.
+/dev/null and a terminal are fine. A file that's refused is left alone.
 
 If the report isn't written, the tool prints `timeclamp: can't write the report: ` and the reason, and
 exits with 125 in place of 0. What was clamped stays clamped.
@@ -117,7 +116,7 @@ open, and write the report.
 **The report.** The tool saves one file at most, and only once the run has been summed up. With
 `--report`, exit code 0 means that it handed this run's closing lines over to be saved as FILE, and
 that the save succeeded. That FILE then has all of those lines as they were printed, and nothing else,
-is only tested. A release only saves after a check has found FILE to be outside the tree.
+is only tested. It only saves after a check has found FILE to be outside the tree.
 
 **Success.** An exit code of 0 means all of this:
 - The build, if there's a command, was seen to exit with 0.
@@ -178,6 +177,6 @@ The tests in src/ use a fake disk, compare the whole tool with a model of files 
 links, in both modes, and fail file calls one at a time. The scripts in test/ use real processes,
 descriptors and working folders, a mapped file, a build of 50,000 files, and one that keeps swapping
 folders for links. They also release that large tree, compare two builds' tar archives, and check by
-access times that nothing was read. Others save a report of 20,000 lines, aim one at the tree by odd
-paths, and have four runs share one. One stops the tool in its last listing, and rewrites a file behind
+access times that nothing was read. Others save a report of 20,000 lines, aim one at every short path
+around the tree, and have four runs share one. One stops the tool in its last listing, and rewrites a file behind
 up to 20,000 other changes.

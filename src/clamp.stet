@@ -16,6 +16,8 @@ pub data Rules {
   own_outputs: List<FileId> = [],
   // The one that the summary will go to.
   own_log: FileId? = none,
+  // The one that standard output goes to.
+  own_stdout: FileId? = none,
 }
 
 // Why a settled file that needs a clamp didn't get one.

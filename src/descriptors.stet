@@ -4,6 +4,7 @@ import io
 import system
 import ./tree { FileId }
 
+const standard_output = "1"
 const standard_error = "2"
 
 // The files that it holds open for writing, by any descriptor.
@@ -20,6 +21,13 @@ pub fn log() -> FileId? {
   claim never uses files except [output_at]
 
   output_at(standard_error)
+}
+
+// The file that the build's output goes to.
+pub fn stdout() -> FileId? {
+  claim never uses files except [output_at]
+
+  output_at(standard_output)
 }
 
 // Returns none if the descriptor is closed, or is only for reading.

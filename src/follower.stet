@@ -49,6 +49,8 @@ pub type Follower {
   pub readonly files: Ledger,
   // What the last sweep couldn't look at.
   pub readonly unreadable: List<io.Error> = [],
+  // The folders that it found.
+  folders: Set<FileId> = Set(),
   // No file has been tried or forgotten since the last sweep.
   pub readonly is_swept: Bool = false,
   // The files that were found to be due, and haven't been tried yet.
@@ -230,8 +232,12 @@ pub fn Follower.sweep(edit self) {
 
   @files.observe_all(listing.files, Clock.monotonic())
   @unreadable = listing.unreadable
+  @folders = listing.folders
   @is_swept = true
 }
+
+// Whether the file or folder was last seen in the tree, under any name.
+pub fn Follower.has_seen(self, id: FileId) -> Bool { @folders.has(id) or @files.has_id(id) }
 
 // Has the next sweep take up each file that failed, since the cause may have passed.
 pub fn Follower.retry_failures(edit self) {
@@ -243,6 +249,7 @@ fn Follower.lose_tree(edit self, take failure: io.Error) {
   @source = :detached
   @files.observe_all(Map(), Clock.monotonic())
   @unreadable = [@about_tree(failure)]
+  @folders = Set()
   @is_swept = true
   @due.clear()
 }

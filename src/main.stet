@@ -39,7 +39,7 @@ data Options {
   epoch: Epoch?,       // the release time, in seconds since 1970 (default: $SOURCE_DATE_EPOCH)
   quiet: Quiet = 1s,   // how long a file has to go unchanged before it's clamped
   max_wait: MaxWait?,  // how long to wait for files to settle at the end (default: no limit)
-  report: cli.File?,   // also save the closing lines to FILE, which belongs outside TREE
+  report: cli.File?,   // also save the closing lines to FILE, which has to be outside TREE
 }
 
 Options is cli.Cli {
@@ -143,6 +143,7 @@ fn main() -> u8 {
     is_release: options.release,
     own_outputs: descriptors.outputs(),
     own_log: descriptors.log(),
+    own_stdout: descriptors.stdout(),
   }
 
   // The follower starts before the build, or it would take the build's first files for old ones.
@@ -210,6 +211,7 @@ claim never uses files except [
   exec.start,
   descriptors.outputs,
   descriptors.log,
+  descriptors.stdout,
   report.save,
   // The watch is on the tree's path, as the next claim says.
   file_watch.watch_tree,

@@ -675,24 +675,23 @@ test "a report says that the tree is gone, whatever is in its place" {
   expect code == 125 and has_logged("1 failed") and contents_of("report") == as_printed(Log.lines)
 }
 
-test "without --release, a report in the tree may be new, or replace an old one that's late" {
-  name = each("new", "old")
-  expect run("--report out/{name} out make") == 0
-  expect contents_of("out/{name}") == as_printed(Log.lines)
-}
-
-test "but it never replaces a file that's early, clamped or busy" {
+test "without --release, no report is written in the tree either" {
   write("early")
   set_times("early", at(5, 5))
-  name = each("early", "clamped", "busy")
+  name = each("new", "old", "early", "clamped", "busy")
   code = run_beside("--max-wait 2s --report out/{name} out make", () => {
     write("clamped")
     _writer = if name == "busy" { start_writing("busy") } else { none }
     pause(1m)
   })
 
-  expect code == 125 and has_logged("{cant_write}it would replace a file in the tree")
-  expect contents_of("out/{name}") == "more"
+  expect code == 125 and has_logged("{cant_write}it's in the tree")
+  expect contents_of("out/{name}") == match name {
+    "new" => none
+    "old" => some("out/old")
+    else => some("more")
+  }
+
   expect times_of("out/early") == at(5, 5) and is_clamped("out/clamped")
 }
 

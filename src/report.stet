@@ -4,17 +4,14 @@ import file_details
 import io
 import system { Setting, Stat }
 import ./follower { Follower }
-import ./ledger { Ledger }
-import ./root { Root }
-import ./times
 import ./tree { FileId }
 
 pub table Refusal | reason: LogLine {
-  in_release      | "it's in the tree, which it would leave late"
+  in_tree         | "it's in the tree, which it would leave late"
   behind_link     | "its path has a link that's in the tree"
-  replaces_output | "it would replace a file in the tree that's new, changed or early"
   is_stream       | "it leads through /proc, and an open stream can't be replaced"
   is_log          | "standard error goes there"
+  is_output       | "standard output goes there"
 }
 
 Refusal is Shown {
@@ -31,7 +28,7 @@ pub fn save(file: Setting, lines: [LogLine], follower: Follower) {
   // It writes once, to the path that it has checked, and otherwise only looks.
   claim io.save.calls.size <= 1
   claim before io.save(path, _, _) { path == path_of(file) and check(file) returned _ }
-  claim never uses files except [files.read, Root.open, io.save]
+  claim never uses files except [files.read, io.save]
 
   check(file, follower)
   io.save(path_of(file), text_of(lines))
@@ -55,36 +52,44 @@ fn check(file: Setting, follower: Follower) {
   }
 
   place = follow_links(file, follower)
-  existing = io.stat(path_of(file))
-  if is_in_tree(place, follower) {
-    if follower.files.rules.is_release { fail Refusal.in_release }
-    _ = follower.root.open()  // This fails if a link has taken the tree's place.
-    if existing is some(old_file) and not is_old_and_late(old_file, follower.files) {
-      fail Refusal.replaces_output
-    }
-  }
+  if is_in_tree(place, follower) { fail Refusal.in_tree }
 
-  // A device, such as /dev/null or a terminal, keeps nothing that the log would be mixed with.
-  if existing is some(old_file)
-      and old_file.kind is not :char_device
-      and id_of(old_file) == follower.files.rules.own_log {
-    fail Refusal.is_log
+  // A device, such as /dev/null or a terminal, keeps nothing that could be lost.
+  if io.stat(path_of(file)) is some(existing) and existing.kind is not :char_device {
+    if id_of(existing) == follower.files.rules.own_log { fail Refusal.is_log }
+    if id_of(existing) == follower.files.rules.own_stdout { fail Refusal.is_output }
   }
 }
 
-// Returns where the path leads, which needn't exist. It goes a name at a time, since even a look
-// through a link in the tree would raise that link's access time.
+// Returns where the path leads, whose last name needn't exist. It goes a name at a time, since even
+// a look through a link in the tree would raise that link's access time. So would one at a path
+// that leads nowhere, since Stet's runtime goes on past a missing name.
 fn follow_links(path: Setting, follower: Follower) -> Setting {
   var so_far = start_of(path, "."), ahead = path.split_settings("/").reversed(), links = 0
   while ahead.pop() is some(name) {
     if name.path_text() is "" | "." { continue }
+
+    // The way here has no link, so its last name can be dropped. A look at a path such as a/.. can
+    // have the runtime follow all of the report's path.
+    if name.path_text() == ".." {
+      so_far = so_far.parent_folder()
+      continue
+    }
+
     next = so_far.join_path(name)
-    if io.stat_no_follow("{next}")?.kind is not some(:link) {
+    kind = io.stat_no_follow("{next}")?.kind
+    if kind is not some(:link) {
+      if kind is not some(:folder) and not ahead.is_empty() {
+        fail io.error("{path}", if kind is none { :missing } else { :not_folder })
+      }
+
       so_far = next
       continue
     }
 
-    if is_in_tree(next, follower) { fail Refusal.behind_link }
+    if is_in_tree(so_far, follower) or is_shared_with_tree(next, follower) {
+      fail Refusal.behind_link
+    }
 
     // /dev/stdout and /dev/fd/3 lead here. A save would add to what the build has written there.
     if next.path_text().starts_with("/proc/") { fail Refusal.is_stream }
@@ -104,17 +109,16 @@ fn start_of(path: Setting, folder: Setting) -> Setting {
   if path.path_text().starts_with("/") { "/" } else { folder }
 }
 
-// Only the last name of `place` may be a link.
+// `place` has no link on its path. The tree's own folder counts as in it.
 fn is_in_tree(place: Setting, follower: Follower) -> Bool {
-  folder = place.parent_folder()
-  is_below(folder, follower.root.path)
-    or is_shared_with_tree(folder, follower.files)
-    or is_shared_with_tree(place, follower.files)
+  is_below(place, follower.root.path)
+    or is_shared_with_tree(place, follower)
+    or is_shared_with_tree(place.parent_folder(), follower)
 }
 
 // A tree that can't be reached has nothing below it, and the report should say what went wrong.
-fn is_below(folder: Setting, top: Path) -> Bool {
-  io.is_within("{folder}", top) catch e {
+fn is_below(place: Setting, top: Path) -> Bool {
+  io.is_within("{place}", top) catch e {
     if e.reason is not (:not_folder | :invalid | :denied) { fail e }
     false
   }
@@ -122,16 +126,10 @@ fn is_below(folder: Setting, top: Path) -> Bool {
 
 // A mount or a hard link can give the tree's folders and links other paths. A regular file
 // doesn't count, since a save replaces it under one name and leaves it as it was under the others.
-fn is_shared_with_tree(place: Setting, files: Ledger) -> Bool {
+fn is_shared_with_tree(place: Setting, follower: Follower) -> Bool {
   io.stat_no_follow("{place}") is some(found)
     and found.kind is not :file
-    and files.has_id(id_of(found))
-}
-
-fn is_old_and_late(file: Stat, files: Ledger) -> Bool {
-  file.kind is :file
-    and times.is_late(file.modified, files.rules.epoch)
-    and files.untouched.any((_, first) => first.id == id_of(file))
+    and follower.has_seen(id_of(found))
 }
 
 fn id_of(file: Stat) -> FileId { FileId { device: file.device, inode: file.inode } }

@@ -9,20 +9,23 @@ with Fs, Disk, Disks, FileInfo, FileControl = disk_with(["out/lib/a", "log"]),
   Watch = FakeWatch.new(),
   Log = FakeLog.new()
 
-fn logging_to(path: Path) -> Follower {
+fn logging_to(path: Path, is_error: Bool) -> Follower {
   log = io.stat(path) else panic("the log is missing")
-  Follower.start("out", Rules { epoch, quiet: 1s, own_log: id_of(log) })
+  var rules = Rules { epoch, quiet: 1s }
+  if is_error { rules.own_log = id_of(log) } else { rules.own_stdout = id_of(log) }
+  Follower.start("out", rules)
 }
 
-test "the report doesn't go where standard error does, unless that's a device" {
-  expect save("log", ["one"], logging_to("log")) fails Refusal.is_log
+test "the report doesn't go where standard error or output does, unless that's a device" {
+  expect save("log", ["one"], logging_to("log", is_error: true)) fails Refusal.is_log
+  expect save("log", ["one"], logging_to("log", is_error: false)) fails Refusal.is_output
   expect io.read_text("log") == "log"
-  save("/dev/null", ["one"], logging_to("/dev/null"))
+  save("/dev/null", ["one"], logging_to("/dev/null", each(true, false)))
 }
 
 test "a folder that was listed in the tree is known by any other path" {
-  var follower = Follower.start("out", Rules { epoch, quiet: 1s, is_release: true })
+  var follower = Follower.start("out", Rules { epoch, quiet: 1s, is_release: each(true, false) })
   follower.sweep()
-  io.rename("out/lib", "mounted")
-  expect save("mounted/report", ["one"], follower) fails Refusal.in_release
+  io.rename(each("out/lib", "out"), "mounted")
+  expect save("mounted/report", ["one"], follower) fails Refusal.in_tree
 }

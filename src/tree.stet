@@ -91,7 +91,12 @@ pub fn look(folder: io.Folder, name: Str, with_folders: Bool = false) -> Snapsho
 }
 
 // All that's below a folder, by relative path. `unreadable` has what couldn't be looked at.
-pub data Listing { files: Map<Text, Snapshot> = Map(), unreadable: List<io.Error> = [] }
+pub data Listing {
+  files: Map<Text, Snapshot> = Map(),
+  // Every folder that was found, including the top, even if `files` leaves them out.
+  folders: Set<FileId> = Set(),
+  unreadable: List<io.Error> = [],
+}
 
 // `with_folders` adds the folders that can be read, including `top` itself.
 pub fn list(top: io.Folder, with_folders: Bool = false) -> Listing {
@@ -112,10 +117,9 @@ pub fn list(top: io.Folder, with_folders: Bool = false) -> Listing {
     :enter
   })
 
-  if with_folders {
-    listing.files[top_name] =
-      look(top, top_name, with_folders) else fail top.error(top_name, :missing)
-  }
+  folder = look(top, top_name, with_folders: true) else fail top.error(top_name, :missing)
+  listing.folders.add(folder.id)
+  if with_folders { listing.files[top_name] = folder }
 
   listing
 }
@@ -129,8 +133,11 @@ fn Listing.add(edit self, entry: file_trees.WalkEntry, with_folders: Bool) {
 
   if entry.event is :found(_)
       and file_trees.metadata_of(entry) is some(metadata)
-      and snapshot_of(metadata, with_folders) is some(file) {
-    @files[system.decode_file_name(entry.relative_path)] = file
+      and snapshot_of(metadata, with_folders: true) is some(file) {
+    if file.kind is :folder { @folders.add(file.id) }
+    if with_folders or file.kind is not :folder {
+      @files[system.decode_file_name(entry.relative_path)] = file
+    }
   }
 }
 
