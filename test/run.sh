@@ -110,6 +110,15 @@ timeout -k 1 60 "$PROGRAM" --quiet 50ms out -- sh -c 'echo text >&3' 3> out/log 
 build 0 'rm -r out; mkdir out; echo > out/a
   until [ "$(stat -c %Y out/a)" = 1000000000 ]; do sleep 0.1; done'
 
+# A cache is unchanged after it's moved into a new tree, or a copy has stood in for it.
+for line in 'mv out prev; mkdir out; sleep 1; mv prev/cache out/' \
+  'mv out/cache keep; cp -r keep out/cache; sleep 1; rm -r out/cache; mv keep out/cache'; do
+  rm -rf out && mkdir -p out/cache && echo x > out/cache/a
+  timeout 120 "$PROGRAM" --quiet 50ms out -- sh -c "$line" 2> err || fail "$line: exit $?"
+  grep -qF '0 clamped, 1 skipped (0 already early, 1 unchanged' err || fail "$line: wrong summary"
+  expect_late out/cache/a
+done
+
 # A link in the tree's place leads out of it.
 build 125 'rm -r out; ln -s outside out; sleep 0.3'
 expect_late outside/file
