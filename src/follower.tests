@@ -260,7 +260,18 @@ table Spot | path: Str {
   file     | "out/lib/kept"
 }
 
-type Mishap = deny(Spot) | lock(Spot) | move_away(Spot) | fail_one_look
+// How soon the tool learns of a copy: after it has gone, a change at a time, or in time to clamp
+// it.
+type Pace = never_seen | lagging | prompt | patient
+
+type Mishap =
+  | deny(Spot)
+  | lock(Spot)
+  | move_away(Spot)
+  | fail_one_look
+  | stand_in(Spot, Pace)  // A copy takes the folder's place.
+  | new_tree              // The folder is moved into a new tree.
+
 type Mishaps = List<(Mishap, Bool)> where it.size <= 4
 
 fn Follower.go_through(edit self, mishap: Mishap, sweeps: Bool) {
@@ -268,7 +279,14 @@ fn Follower.go_through(edit self, mishap: Mishap, sweeps: Bool) {
   match mishap {
     :deny(spot) => Fs.denied = [spot.path]
     // To lock or move the file itself would change it.
-    :lock(:file) | :move_away(:file) => return
+    :lock(:file) | :move_away(:file) | :stand_in(:file, _) => return
+    :stand_in(spot, pace) => return @go_through_copy(spot, pace, sweeps)
+    :new_tree => {
+      here.rename("out", "aside")
+      here.make_folders("out")
+      @run_for(0.2s)
+      here.rename("aside/lib", "out/lib")
+    }
     :lock(spot) => file_details.set_metadata(here, spot.path, mode: 0)
     :move_away(spot) => here.rename(spot.path, "aside")
     :fail_one_look => FileInfo.stat_of.answer_next(:failed(:too_many))
@@ -281,8 +299,34 @@ fn Follower.go_through(edit self, mishap: Mishap, sweeps: Bool) {
     :deny(_) => Fs.denied = []
     :lock(spot) => file_details.set_metadata(here, spot.path, mode: 0o755)
     :move_away(spot) => here.rename("aside", spot.path)
-    :fail_one_look => {}
+    :new_tree => {
+      here.rename("out/lib", "aside/lib")
+      here.rename("aside", "out")
+    }
+    :fail_one_look | :stand_in(_, _) => {}
   }
+
+  @run_for(0.2s)
+}
+
+fn Follower.go_through_copy(edit self, spot: Spot, pace: Pace, sweeps: Bool) {
+  here = io.Folder.open_to_edit(".")
+  here.rename(spot.path, "aside")
+  here.make_folders("out/lib")
+  if pace is not :never_seen { @run_for(0.2s) }
+
+  write("lib/kept")
+  unread = if pace is :lagging { @wait() } else { [] }
+  if pace is :prompt | :patient {
+    @run_for(if pace is :patient { 5s } else { 0.2s })
+  }
+
+  if sweeps { @sweep() }
+
+  write("lib/kept")
+  here.remove_tree(spot.path)
+  here.rename("aside", spot.path)
+  for change in unread { @advance([change]) }
 
   @run_for(0.2s)
 }
@@ -291,7 +335,7 @@ test "whatever hides the files for a while, just those that changed are clamped"
   mishaps: Mishaps,
   can_watch: Bool,
 ) {
-  for name in ["kept", "written", "reopened"] { Fs.files["out/lib/{name}"] = [] }
+  for name in ["kept", "written", "reopened", "reopened_later"] { Fs.files["out/lib/{name}"] = [] }
   if not can_watch { Fs.max_watches = 0 }
   var follower = start()
   write("lib/written")
@@ -300,12 +344,14 @@ test "whatever hides the files for a while, just those that changed are clamped"
 
   for (mishap, sweeps) in mishaps { follower.go_through(mishap, sweeps) }
 
+  _ = top().open_to_write("lib/reopened_later", durable: false)
   follower.retry_failures()
   follower.sweep()
   follower.run_for(5s)
   expect not is_clamped("out/old") and follower.verdict("old") == :unchanged
   expect not is_clamped("out/lib/kept") and follower.verdict("lib/kept") == :unchanged
   expect is_clamped("out/lib/written") and is_clamped("out/lib/reopened") == can_watch
+  expect is_clamped("out/lib/reopened_later") == can_watch
 }
 
 // Starts as if `change` came after the watch began, but before the first listing got to its file.

@@ -40,6 +40,8 @@ pub type Ledger {
       and not @waiting.has(name)
       and (not @done.has(name) or @done.get(name) == Done { file, verdict: :unchanged })
   }
+  // It stays untouched, whatever else is seen under its name.
+  claim every method except [touch] { identical(@untouched, old @untouched) }
   // Nothing counts as old in a release.
   claim not @rules.is_release or @existing.is_empty()
   // A file is only skipped as unchanged, or as special, if it is. In a release, a special one is
