@@ -51,8 +51,10 @@ but those about the last listing and the check for writers, which are new.
 ### Without `--release`
 - A file from before the run that nothing changes is left alone, and so is every folder. So exit code 0
   doesn't mean that the whole tree is early.
-- A file from before the run is still unchanged after its folder was away or unreadable for a while.
-  It counts as new under any other name, or if it couldn't be seen at the start.
+- A file from before the run is still unchanged after its folder was away or unreadable for a while,
+  whatever took its place meanwhile, and even in a new tree. It counts as new under any other name, or
+  if it couldn't be seen at the start. Once its folder is back, a writer that leaves its ctime alone only
+  counts after the tree has been still for about 0.1 s.
 - With no command, changes count once the watch is set up, which takes a moment on a large tree.
 - A file that failed before the last wait is tried once more during it.
 - If a signal ends the build, its files still get to settle.

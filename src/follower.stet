@@ -55,9 +55,13 @@ pub type Follower {
   pub readonly is_swept: Bool = false,
   // The files that were found to be due, and haven't been tried yet.
   due: List<Text> = [],
-  // The folders that the watch has ever lost. When it finds one again, it reports all of its files
-  // as written, though nobody need have touched them.
+  // The folders that the watch has ever lost, which may include the top. What it reports there may
+  // be about another file with an old one's name. When it finds a folder again, it also reports all
+  // of its files as written, though nobody need have touched them.
   lost_folders: Set<Text> = Set(),
+  // The names there, or the top, that may have gone to another file since the watch last had
+  // nothing to report. A look at one may have been ahead of the changes that are still to be read.
+  arrivals: Set<Text> = Set(),
 }
   claim every method { @files.has_same_start(old @files) }
   // Only `advance` can give a file a wait that allows a clamp.
@@ -99,7 +103,9 @@ pub fn Follower.wait(edit self) -> List<Change> {
   if @due.is_empty() { _ = tasks.sleep(gathering_time) }
   time = if @due.is_empty() { tick } else { 1ms }
   if edit @source is :watching(watch, _) {
-    return tasks.limit_waits(time, () => watch.next() else []) catch _ { [watch_ended] }
+    batch = tasks.limit_waits(time, () => watch.next()) catch _ { return [watch_ended] }
+    if batch is none and time == tick and not tasks.is_canceled() { @arrivals.clear() }
+    return batch else []
   }
 
   _ = tasks.sleep(time)
@@ -264,10 +270,17 @@ fn Follower.about_tree(self, take failure: io.Error) -> io.Error {
 fn Follower.mend_watch(edit self, top: io.Folder, changes: [Change]) -> Bool {
   if changes.any(change => change.kind is :watch_ended) or @needs_new_watch(top) {
     @source = attach(@root.path, top)
+    @lose_track()
     return true
   }
 
   changes.any(change => change.kind is :events_lost)
+}
+
+// Any folder may have been replaced unseen.
+fn Follower.lose_track(edit self) {
+  @lost_folders.add(tree.top_name)
+  @arrivals.add(tree.top_name)
 }
 
 fn Follower.needs_new_watch(self, top: io.Folder) -> Bool {
@@ -317,7 +330,11 @@ fn Follower.note(edit self, top: io.Folder, changes: [Change]) {
     }
 
     if found is some(file) and not file.is_special() {
-      if was_written and not @files.untouched.has(name) {
+      if @files.is_untouched(name, file) {
+        // The last sweep may have found another file in its place.
+        if not @files.was_seen_untouched(name) { @is_swept = false }
+        @files.observe(name, file, Clock.monotonic())
+      } else if was_written {
         @files.restart(name, file, Clock.monotonic())
         written_ids.add(file.id)
       } else {
@@ -335,26 +352,41 @@ fn Follower.note(edit self, top: io.Folder, changes: [Change]) {
   @files.restart_links(written_ids, Clock.monotonic())
 }
 
-// An old file that's reported has changed, even if the first listing came too late to show it.
+// An old file that's reported has changed, even if no look shows it, as when the first listing came
+// too late. In a lost folder, that only goes for a write that can't have been to another file.
 fn Follower.touch_reported(edit self, changes: [Change]) {
+  // These come first, since a swap reports the files of the new folder before the old one's move.
   for change in changes {
+    if change.is_folder and change.kind is :moved_away | :unreadable {
+      @lost_folders.add(system.decode_file_name(change.name))
+    }
+  }
+
+  for change in changes {
+    if change.kind is :events_lost { @lose_track() }
     name = system.decode_file_name(change.name)
-    if change.is_folder {
-      if change.kind is :moved_away | :unreadable { @lost_folders.add(name) }
-    } else if not (change.was_listed and @is_in_lost_folder(name)) {
+    if change.is_folder or not @files.untouched.has(name) { continue }
+    if not is_under(@lost_folders, name) {
+      @files.touch(name)
+    } else if change.kind is :created | :moved_here {
+      @arrivals.add(name)
+    } else if change.kind is :written | :closed_after_write
+        and @files.was_seen_untouched(name)
+        and not is_under(@arrivals, name) {
       @files.touch(name)
     }
   }
 }
 
-fn Follower.is_in_lost_folder(self, name: Str) -> Bool {
+// Whether `paths` has the name, or a folder above it.
+fn is_under(paths: Set<Text>, name: Str) -> Bool {
   var path = name
-  while path.cut_last('/') is (parent, some(_)) {
-    if @lost_folders.has(parent) { return true }
+  while not paths.has(path) {
+    (parent, some(_)) = path.cut_last('/') else return paths.has(tree.top_name)
     path = parent
   }
 
-  false
+  true
 }
 
 fn Follower.forget(edit self, name: Str) {

@@ -31,14 +31,17 @@ pub type Ledger {
   clamps: Map<FileId, FileTime> = Map(),
   // The files that were there before the run.
   pub readonly existing: ProofOnly<Map<Text, Snapshot>>,
-  // Those of them that aren't known to have changed. One stays here while it can't be seen.
+  // Those of them that aren't known to have changed. One stays here while it can't be seen, even if
+  // another file has its name meanwhile.
   pub readonly untouched: Map<Text, Snapshot>,
 }
   // An untouched file never waits for a clamp.
   claim every name, file in @untouched {
     @existing.get(name) == file
-      and not @waiting.has(name)
-      and (not @done.has(name) or @done.get(name) == Done { file, verdict: :unchanged })
+      and not (@waiting.get(name) is some(wait) and wait.file.is_unchanged_since(file))
+      and (@done.get(name) is not some(done)
+        or not done.file.is_unchanged_since(file)
+        or done == Done { file, verdict: :unchanged })
   }
   // It stays untouched, whatever else is seen under its name.
   claim every method except [touch] { identical(@untouched, old @untouched) }
@@ -84,6 +87,14 @@ pub fn Ledger.has_file(self, name: Str) -> Bool {
   @waiting.has(name) or (@done.get(name) is some(done) and not done.file.is_special())
 }
 
+// Whether this is the file that had the name before the run, and it isn't known to have changed.
+pub fn Ledger.is_untouched(self, name: Str, file: Snapshot) -> Bool {
+  @untouched.get(name) is some(first) and file.is_unchanged_since(first)
+}
+
+// Whether the name was last seen as such a file.
+pub fn Ledger.was_seen_untouched(self, name: Str) -> Bool { @done.get(name)?.verdict == :unchanged }
+
 // Whether the file was last seen in the tree, under any name.
 pub fn Ledger.has_id(self, id: FileId) -> Bool {
   @waiting.any((_, wait) => wait.file.id == id) or @done.any((_, done) => done.file.id == id)
@@ -103,12 +114,15 @@ pub fn Ledger.due(self, now: MonotonicTime) -> List<Text> {
   })
 }
 
-// Notes that a file has changed, even if no look shows it.
+// Notes that the file which had this name before the run has changed, even if no look shows it.
 pub fn Ledger.touch(edit self, name: Str) { _ = @untouched.swap_remove(name) }
 
-// Starts a file's wait, whatever was known of it. `now` has to be read after the look.
+// Starts a file's wait, whatever was known of it, unless it's untouched. `now` has to be read after
+// the look.
 pub fn Ledger.restart(edit self, name: Str, file: Snapshot, now: MonotonicTime) {
-  claim file.is_special() or @waiting.get(name) == Wait.unchecked(file, now)
+  claim file.is_special()
+    or @is_untouched(name, file)
+    or @waiting.get(name) == Wait.unchecked(file, now)
 
   @record(name, :waiting(Wait.unchecked(file, now)))
 }
@@ -126,6 +140,7 @@ pub fn Ledger.observe(edit self, name: Str, file: Snapshot, now: MonotonicTime) 
   claim @accounts_for(name, file)
 
   if @untouched.get(name) is some(first) and file.is_unchanged_since(first) {
+    _ = @waiting.swap_remove(name)
     @done[name] = Done { file: first, verdict: :unchanged }
     return
   }
@@ -163,9 +178,14 @@ pub fn Ledger.record(edit self, name: Str, outcome: Outcome) {
 
   _ = @waiting.swap_remove(name)
   _ = @done.swap_remove(name)
-  if outcome is not :gone { @touch(name) }
   match outcome {
     :gone => {}
+    // It's back, in place of another that had its name.
+    :waiting(Wait { file, .. }) | :settled(file, _)
+      if @is_untouched(name, file) => @done[name] = Done {
+        file: @untouched[name],
+        verdict: :unchanged,
+      }
     :waiting(wait) if wait.file.is_special() => @done[name] = Done {
       file: wait.file,
       verdict: @rules.judge_special(wait.file),

@@ -111,8 +111,10 @@ build 0 'rm -r out; mkdir out; echo > out/a
   until [ "$(stat -c %Y out/a)" = 1000000000 ]; do sleep 0.1; done'
 
 # A cache is unchanged after it's moved into a new tree, or a copy has stood in for it.
+swap='python3 -c "import ctypes; exit(ctypes.CDLL(None).renameat2(-100, b\"twin\", -100, b\"out/cache\", 2))"'
 for line in 'mv out prev; mkdir out; sleep 1; mv prev/cache out/' \
-  'mv out/cache keep; cp -r keep out/cache; sleep 1; rm -r out/cache; mv keep out/cache'; do
+  'mv out/cache keep; cp -r keep out/cache; sleep 1; rm -r out/cache; mv keep out/cache' \
+  "cp -r out/cache twin; $swap && sleep 1 && $swap"; do
   rm -rf out && mkdir -p out/cache && echo x > out/cache/a
   timeout 120 "$PROGRAM" --quiet 50ms out -- sh -c "$line" 2> err || fail "$line: exit $?"
   grep -qF '0 clamped, 1 skipped (0 already early, 1 unchanged' err || fail "$line: wrong summary"
