@@ -1,4 +1,5 @@
 # Reviews
+Faults that have been fixed are taken out, and the others keep their numbers.
 
 ## 2027-01-07, at c57a9e7
 I ran the built program as root, on ext4 and tmpfs. I tried:
@@ -13,30 +14,6 @@ I didn't try another user, a second mount or a network disk.
 
 ### Bugs, worst first
 Each starts in an empty folder, after `mkdir out` and `export SOURCE_DATE_EPOCH=1000000000`.
-
-**1. Without `--release`, the tool makes a good build fail.**
-
-    timeclamp out -- sh -c 'cd out; for r in $(seq 40); do truncate -s $r $(seq 300) || exit 1; sleep .05; done'
-
-- Right: exit code 0, with 300 files clamped. SPEC.md is about files that a build rewrites, and has the
-  tool wait so that it doesn't confuse a writer. This build passed 10 times of 10 by itself, and 10 of
-  10 with `--release`.
-- Seen: `truncate: cannot open '141' for writing: Resource temporarily unavailable`, and exit code 1,
-  in 20 runs of 20. The file varies. Neither README.md nor NOTES.md warns of this.
-- One rewrite is enough. This build failed in 4 runs of 30, and in none of 30 by itself:
-  `cd out; for i in $(seq 5000); do echo x > $i; done; truncate -s 4096 *`
-
-**2. The report replaces a file in the tree that's open for writing, and the writer's data is lost.**
-
-    echo old > out/log
-    timeclamp --report out/log out -- sh -c 'exec 3>> out/log; (sleep 1; echo more >&3) &'
-    sleep 2; cat out/log
-
-- Right: the file is left alone while it's open, as by a refusal and exit code 125. SPEC.md and rule 3
-  of NOTES.md say that no file is changed while it's open for writing, and NOTES.md holds a report in
-  the tree to that rule.
-- Seen: exit code 0. out/log has only the totals, and `more` is nowhere. It's the same if the writer was
-  there before the run, or is the tool's own standard output (`>> out/log`).
 
 **3. A wrong `--report` can stop the whole tree from being clamped.**
 
@@ -75,17 +52,14 @@ README.md or NOTES.md names these gaps, and each could hurt a user. I saw them a
   wrote the report into the tree and exited with 0, against rule 8.
 - **An old report outlives a run that's refused or killed.** If TREE is a file, the tool exits with 125,
   and FILE still holds the last run's "0 failed". Nothing in a report says which run it's from.
-- **Without `--`, the build's options are the tool's.** `timeclamp out echo --report x` writes x. With
-  `--help` there, it exits with 0, having run no build and written no report.
 - **A release whose build fails can still change a time,** against rule 9. With a link out/l,
   `--release --report out/l/r out -- false` raises that link's access time.
 - **A build's background job can outlast a success.** `--release out -- sh -c '(sleep 1; echo x > out/late) &'`
   exited with 0 under `--quiet 100ms`, and the tree was late a second later.
 
 Neither file names these:
-- **A report may replace the log that standard output goes to.** `--report ci.log … >> ci.log` exits with
-  0, and the build's output and all that the script prints afterwards are lost. So is the log of
-  `2>&1 | tee ci.log`. /dev/stdout and standard error's file are refused.
+- **A report may replace a log that `tee` is writing.** With `--report ci.log … 2>&1 | tee ci.log`, the
+  tool exits with 0, and the build's output and all that the script prints afterwards are lost.
 - **An empty command counts as none.** `--release out -- $BUILD`, with BUILD unset, clamps the old tree for
   good and exits with 0.
 - **A tree with more folders than the system can watch is slower to release.** 250,000 folders with a file
@@ -108,33 +82,6 @@ I didn't try another user, a second mount or a network disk either.
 
 ### Bugs, worst first
 Each starts in an empty folder, after `mkdir out` and `export SOURCE_DATE_EPOCH=1000000000`.
-
-**6. With long file names, a release misses a rewrite, and exits with 0 though the tree is late.**
-The 5,000 names are as long as a SHA-256 in hex. The files in z only make a listing take longer.
-
-    mkdir out/z; (cd out/z; seq 300000 | xargs touch -d @5)
-    timeclamp --release out -- sh -c 'cd out; touch a $(seq -f %064.0f 5000)
-      (until [ "$(stat -c %Y a 0* | uniq)" = 1000000000 ]; do :; done; sleep .1; echo x >> a) &'
-    stat -c %Y out/a
-
-- Right: `a` is clamped again before the success (rules 5 and 8). It's written during the last listing.
-  README.md says that the watch is read after that, and only excuses a write that comes later still.
-- Seen: `0 still busy, 0 failed` and exit code 0, with `a` late, in 11 runs of 11 of this and two like it.
-  The write came 0.3 to 0.7 s before the tool ended.
-- With names of 8 digits (`%08.0f`), `a` was clamped again in 8 runs of 8. It also was without
-  `--release`, and under strace.
-
-**7. Without `--release`, an old file that nothing changed is clamped, if its folder was away.**
-
-    mkdir out/cache; echo x > out/cache/a
-    timeclamp out -- sh -c 'mv out prev; mkdir out; sleep 1; mv prev/cache out/'
-
-- Right: `1 unchanged`, and out/cache/a keeps its time. NOTES.md says that a file from before the run is
-  still unchanged after its folder was away for a while. It never had another name in the tree.
-- Seen: `1 clamped`, in every run, and the file's times are lost for good. Without the `sleep`, it's left
-  alone. So a clean build that keeps its cache gets either answer, depending on its speed.
-- It's also clamped if a copy stands in for the folder meanwhile:
-  `mv out/cache keep; cp -r keep out/cache; sleep 1; rm -r out/cache; mv keep out/cache`
 
 **8. One Ctrl-C can reach the build twice, and cut its cleanup short.** Type this at a terminal, and
 then press Ctrl-C once.
@@ -186,8 +133,6 @@ I saw all of these. Neither README.md nor NOTES.md warns of the first four.
 - **SIGQUIT or SIGUSR1 ends the tool with no summary,** even if the build handles the signal and finishes.
 
 They do name these, and the owner has accepted them, but each gives a bad result with exit code 0.
-- **Without `--`, a build's own `--release` is the tool's.** `timeclamp out echo build --release` ran
-  `echo build`, and clamped the old files too. `cargo build --release` has just that form.
 - **Clamping during `make` left a stale program,** when its library was rebuilt 1.5 s before the link step.
 - **A file that's hard-linked into the tree is clamped outside it too.** `ln src/a out/a` clamps src/a
   without `--release` as well, though README.md only warns of that for a release.
