@@ -92,7 +92,8 @@ time is late. A pipe, a socket or a device never is. Every clamp uses the epoch 
 that you gave.
 
 **The build goes first.** With `--release` and a command, nothing is clamped, and the tree isn't listed
-or watched, until the build has been seen to exit with 0.
+or watched, until the build has been seen to exit with 0. The command is all that follows TREE, less one
+`--` straight after it.
 
 **A clamp waits until the file or folder has settled.**
 - It has the same inode and ctime as it had at least the quiet interval earlier.
@@ -102,9 +103,10 @@ or watched, until the build has been seen to exit with 0.
   a writer. That it also starts again for the file's other hard links is only tested.
 - A folder's interval starts again when the tool learns that an entry was added, removed or renamed.
 
-**So does the check for writers.** A file is only checked if it has the same inode and ctime as it had
-at least the quiet interval earlier. A release may check one sooner. That it only does so for a file
-that it has just found, and hasn't seen change, is only tested.
+**So does the check for writers.** A file is only checked once the quiet interval has passed since the
+time that was noted for its last change, and if it still has the inode and ctime that were noted. A
+release may check one sooner. That they're noted rightly, and that a release only does so for a file
+that it hasn't seen change, is only tested.
 
 **Links.** The tree's place is fixed before the build starts. Files are only listed and clamped below a
 folder that was found at that place, and no link is followed from that folder to a file.
@@ -178,5 +180,5 @@ links, in both modes, and fail file calls one at a time. The scripts in test/ us
 descriptors and working folders, a mapped file, a build of 50,000 files, and one that keeps swapping
 folders for links. They also release that large tree, compare two builds' tar archives, and check by
 access times that nothing was read. Others save a report of 20,000 lines, aim one at every short path
-around the tree, and have four runs share one. One stops the tool in its last listing, and rewrites a file behind
-up to 20,000 other changes.
+around the tree, and have four runs share one. One stops the tool in its last listing, and rewrites a
+file behind up to 20,000 other changes.
