@@ -126,8 +126,8 @@ def check_folder_that_left():
 
 
 def check_daemon():
-    """The watch never runs dry while a daemon writes to a pipe, and the run still has to end."""
-    script = "import os\npipe = os.open('out/p', os.O_RDWR)\nwhile True: os.read(pipe, os.write(pipe, b'x'))"
+    """The watch never runs dry while a daemon keeps touching a pipe, and the run still has to end."""
+    script = "import os\nwhile True: os.utime('out/p', (5, 5))"
     with subprocess.Popen(["timeout", "150", sys.executable, "-c", script]) as daemon:
         try:
             code, messages = run([], [OUTPUT], rewrite)
