@@ -161,6 +161,8 @@ pub fn Ledger.observe_all(edit self, files: Map<Text, Snapshot>, now: MonotonicT
   @waiting.retain((name, _) => files.has(name))
   @done.retain((name, _) => files.has(name))
   for name, file in files {
+    invariant every other, its_file in files { _rest.has(other) or @accounts_for(other, its_file) }
+
     if @rules.is_release and not @waiting.has(name) and not @done.has(name) {
       @record(name, :waiting(Wait.unchecked(file, now, is_first_sight: true)))
     } else {
