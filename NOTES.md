@@ -3,25 +3,31 @@
 ## Rules that must always hold
 With `--release`, rules 1 to 6 are about folders too, except that listing a folder raises its access
 time. The rules on times are about the tree, so a report outside it has the time of its writing.
-README.md gives the limits of these rules, under "Where the proofs stop". The owner has accepted them.
+A rule that has known limits names their heading under "Known limits" in README.md. The owner has
+accepted those.
 
 1. A file's times are only ever lowered to the epoch, and never raised. A file that's already at or
-   before the epoch isn't touched.
+   before the epoch isn't touched. Limits: "Races".
 2. No file is changed while it's open for writing, or before the quiet interval has passed since its
-   last change.
-3. A build that keeps rewriting a file within the quiet interval is never disturbed.
+   last change. Limits: "Races".
+3. A build that keeps rewriting a file within the quiet interval is never disturbed. Limits: the
+   check for writers, under "In ordinary builds".
 4. A file that changes after its clamp is clamped again before the tool reports success. That includes
-   a change during the tool's last listing of the tree, however many or long the names are.
+   a change during the tool's last listing of the tree, however many or long the names are. Limits:
+   "Races".
 5. With `--release`, exit code 0 means that nothing in the tree, its own folder included, has a
-   modification time after the epoch, and that no file or link has a late access time.
-6. No symbolic link is followed out of the tree.
+   modification time after the epoch, and that no file or link has a late access time. Limits: a job that's
+   left running, under "In ordinary builds", and also "Odd paths" and "Races".
+6. No symbolic link is followed out of the tree. Limits: "Races".
 7. With `--release` and a command, no time is changed unless the build has already exited with 0.
+   Limits: links on FILE's path, under "Odd paths".
 8. A build that fails is never reported as a success: its status is the tool's.
 9. The build gets exactly the words that it was given, and none of them changes what the tool does.
 10. The tool never reads a file's contents. Outside the tree, it looks only at what it needs to find
-    the tree, start the build, know what it was given open, and write the report.
+    the tree, start the build, know what it was given open, and write the report. Limits: Stet's
+    runtime, under "Odd paths", and the watch, under "Races".
 11. Apart from its own messages, the report is all that the tool ever writes. It's never written in the
-    tree, and one that's refused leaves every clamp as it was.
+    tree, and one that's refused leaves every clamp as it was. Limits: "Reports", "Odd paths" and "Races".
 12. With `--report`, exit code 0 means that FILE was given this run's closing lines, whole, and
     nothing else.
 
@@ -69,10 +75,9 @@ README.md gives the limits of these rules, under "Where the proofs stop". The ow
 ### The tree's path
 - The build may create, remove or replace the tree. The tool never creates it.
 - A relative path without `..` starts from the working folder itself, wherever that's moved. If the
-  build removes that folder, the tree is missing even if another takes its name. If it moves the
-  folder aside and fills a new one of the same name, the run can succeed while the new one stays late.
+  build removes that folder, the tree is missing even if another takes its name. Limits: "Odd paths".
 - Any name in the path may be a link at the start, if it leads to a folder that exists. A link that
-  later leads the path anywhere else isn't followed, and counts as failed.
+  later leads the path anywhere else isn't followed, and counts as failed. Limits: "Odd paths".
 - The folder that the path starts from, which is the working folder or `/`, has to be readable.
 - If the tree can't be watched, the tool says so and lists it every second.
 
@@ -90,7 +95,7 @@ README.md gives the limits of these rules, under "Where the proofs stop". The ow
 ### Signals
 - SIGINT, SIGTERM and SIGHUP are passed to a running build, and ignored while the report is written.
 - SIGINT isn't passed on at a terminal, which sends Ctrl-C to the build itself. So a `kill -INT` is
-  lost there.
+  lost there. Limits: one Ctrl-C can reach the build twice, under "Ctrl-C and other signals".
 - Signals within about 0.1 s of each other count as one. So may two that are further apart, if the
   tool is busy in between.
 

@@ -15,8 +15,7 @@ in the tree, old or new, and the tree's own folder.
     1700000000
     1700000000
 
-**This changes everything late in the tree for good,** including any sources that you keep there. A
-file that's hard-linked into the tree is clamped under its outside names too.
+**This changes everything late in the tree for good,** including any sources that you keep there.
 
 With no command, it finishes a tree that's already there:
 
@@ -36,9 +35,7 @@ and unchanged files alone. With no command, it watches until Ctrl-C, SIGTERM or 
 
     $ timeclamp --epoch 1700000000 dist -- make
 
-**Clamping during a build can leave a stale program.** A library that's rebuilt and clamped looks no
-newer than the program, so `make` doesn't link that again. A clamped file also looks older than its
-sources, so a later `make`, even within the same build, may build it again.
+That can mislead `make` and `tar`, as [Known limits](#known-limits) explains.
 
 ## Keeping the verdict
 In either mode, `--report FILE` saves the closing lines, which standard error still gets too. Those are
@@ -72,11 +69,7 @@ begins with `-` straight after TREE is a wrong command line.
 | `--report FILE` | Where to save the closing lines too | No report |
 
 At the end it waits for every file to settle, and prints its summary on standard error. A signal
-ends that wait early. In CI, set `--max-wait` to several quiet intervals or more, since a daemon or a
-`tee` that keeps a file in the tree open would otherwise keep it waiting. A constant reader can hold up
-the end too, since each read makes a file's access time late again. So can the tool itself, if TREE
-goes through a link inside the tree, and a program that makes more changes during each listing than
-the system can queue, usually 16,384.
+ends that wait early. In CI, set `--max-wait` to several quiet intervals or more.
 
 It exits with the build's status, as a shell reports it. If that's 0 but a file is still busy or
 couldn't be clamped, it names the file and exits with 125. A wrong command line exits with 2.
@@ -136,44 +129,12 @@ kills the build, the code is 128 plus the signal. If the build can't be started,
 name, whether FILE is in the tree, which folder an entry belongs to, and that the tool's looks stay on
 those two paths.
 
-## Where the proofs stop
-- **The checks and the clamp are separate system calls,** normally microseconds apart. A program that
-  opens the file in that gap has it clamped under it, and the file is clamped again after it's closed.
-  One that gives the file an earlier time in that gap has that time raised to the epoch. In a race against
-  `--quiet 1ms`, that happened to 2 of 61,000 opens and 2 of 40,000 early times, with exit code 0.
-- **The check for writers can get in the way of an open.** It takes a lease on the file, normally for
-  microseconds. An open for writing waits for that, or fails with "Resource temporarily unavailable" if
-  it uses O_NONBLOCK, as `truncate` does. A file that keeps being rewritten within the quiet interval
-  isn't checked. Any other is, twice, about one and two intervals after its last change, so raise
-  `--quiet` if your build comes back to its files then. A release makes its first check as soon as it
-  finds a file, which can meet a job that the build left running.
-- **Only the watch shows a writer that comes and goes without moving the ctime.** So that doesn't
-  delay a clamp if the watch loses it, if the tree is being scanned, if it uses a hard link outside
-  the tree, or if it's after the tool last read the watch. That's read before each batch of up to
-  1,000 files.
-- **A listing takes time.** So after its last one, the tool reads all that the watch has queued, and
-  starts again if the watch lost anything. That's only tested. A program that writes later than that can
-  still leave a file or a folder late. So can one that writes during that listing in a way that the
-  watch can't see, by a memory map or a hard link outside the tree. If the tree can't be watched, a
-  second listing stands in, and a write during that one can be missed.
-- **The watch is set up by path,** just after the tree was found there. If a link takes the tree's
-  place in that gap, the folders behind it are listed for the watch, but nothing in them is clamped.
-- **Stet's runtime** reads the system's memory limits from /proc and /sys as the program starts. It also
-  reads any links on FILE's path then. If one is in the tree, that raises its access time, even in a
-  release whose build goes on to fail.
-- **The rules on waiting are about clamps, and not the report.** That replaces FILE even if a program
-  has it open for writing, and what the program writes afterwards is lost.
-- **FILE's path is checked just before the save.** A link that's swapped in between is followed, so
-  the report can land in the tree and leave a release late, with exit code 0. After a release's build
-  has failed, the check also misses a second mount of the tree.
-- **The report is written to a hidden file beside FILE,** which is then renamed. SIGKILL or a power cut
-  can leave that file behind, and the next report removes it.
-
 ## What's only tested
 That files and folders do get clamped, that unchanged files don't without `--release`, that a run ends,
 that a listing has every file and folder and describes it rightly, and that the command which runs is
 the one you gave. So are the summary, the signals, the reasons for refusing FILE, that a folder
-waits for nothing below it, and that a run fails if its tree is gone or its summary goes into the tree.
+waits for nothing below it, that the tool reads all that the watch has queued after its last listing,
+and that a run fails if its tree is gone or its summary goes into the tree.
 
 The tests in src/ use a fake disk, compare the whole tool with a model of files and one of folders and
 links, in both modes, and fail file calls one at a time. The scripts in test/ use real processes,
@@ -182,3 +143,91 @@ folders for links. They also release that large tree, compare two builds' tar ar
 access times that nothing was read. Others save a report of 20,000 lines, aim one at every short path
 around the tree, and have four runs share one. One stops the tool in its last listing, and rewrites a
 file behind up to 20,000 other changes.
+
+## Known limits
+Those that you're likeliest to meet come first. Three things that the tool does come up in them:
+- The *watch* is how Linux tells it of changes in the tree as they happen (inotify).
+- A *listing* is a look at every name in the tree. The tool makes one before it ends, since the watch
+  misses some changes.
+- The *check for writers* asks Linux whether any program has a file open for writing.
+
+### In ordinary builds
+- **Without `--release`, a clamp can mislead `make`.** A library that's rebuilt and clamped looks no
+  newer than the program, so `make` doesn't link that again, and leaves it stale. A clamped file also
+  looks older than its sources, so a later `make`, even within the same build, may build it again.
+- **Without `--release`, a clamp can fail a `tar` that's reading the file,** with "file changed as we
+  read it". The tool only waits for writers.
+- **A file that's hard-linked into the tree is clamped under its outside names too,** in both modes.
+- **The end can be held up for good, unless you set `--max-wait`.** A daemon or a `tee` that keeps a
+  file in the tree open does that. So can a constant reader, since each read makes the file's access
+  time late again.
+- **An empty command counts as none.** If `$BUILD` is unset, `timeclamp --release dist -- $BUILD` clamps
+  the old tree for good, and exits with 0.
+- **An epoch in the future clamps nothing,** and the tool exits with 0. One in milliseconds does that.
+- **A job that the build leaves running can outlast the tool.** What it writes after the last listing
+  stays late, though the exit code was 0.
+- **The check for writers can get in the way of an open.** It holds a lease on the file, normally for
+  microseconds. An open for writing waits for that, or fails with "Resource temporarily unavailable" if
+  it uses O_NONBLOCK, as `truncate` does. A file that keeps being rewritten within the quiet interval
+  isn't checked. Any other is, about one and two intervals after its last change, so raise `--quiet` if
+  your build comes back to its files then. A release makes its first check as soon as it finds a file,
+  which can meet a job that the build left running.
+
+### Ctrl-C and other signals
+- **Ctrl-C doesn't stop a bash script that runs the tool,** unless the script tests the exit code.
+- **One Ctrl-C can reach the build twice,** and cut its cleanup short. That happens at a terminal if
+  standard input and standard error are both redirected, as by `< /dev/null > log 2>&1`.
+- **SIGQUIT or SIGUSR1 ends the tool with no summary,** even if the build handles the signal.
+
+### Reports
+- **An old report outlives a run that's refused or killed,** and nothing in it says which run it's from.
+- **A report can replace a log that `tee` is writing,** since it doesn't wait for FILE's writers. With
+  `--report ci.log … | tee ci.log`, the rest of the log is lost, and the exit code is 0.
+- **SIGKILL or a power cut can leave a hidden file beside FILE.** The next report removes it.
+
+### Large trees and long names
+- **A tree that can't be watched is slower,** as when it has more folders than Linux allows watches.
+  The tool then lists it every second. A release of 250,000 folders with a file each took 96 s, where
+  500,000 files in one folder took 31 s.
+- **A name of over about 1,000 bytes is cut short** in the closing lines, so two failures can read the
+  same.
+- **A program that overflows the watch during every listing holds up the end.** That takes more changes
+  than Linux can queue, usually 16,384.
+
+### Odd paths
+These four fail the run, with exit code 125, and leave the tree late:
+- **FILE is a folder that TREE's path goes through by a link,** as in `--report b b/dist`, where b/dist
+  is a link. The clamps fail with "access is denied".
+- **TREE goes through a link that's inside the tree,** as out/self does if it leads to out. The clamps
+  fail in the same way. The tool's own reads of that link can also hold up the end.
+- **TREE is a link, and the build moves the working folder.** The link is then no longer followed.
+- **TREE is named by a descriptor,** such as /dev/fd/7. The clamps fail with "access is denied".
+
+These don't fail it:
+- **A build that moves the working folder aside and fills a new one** can leave the new one late, with
+  exit code 0. A relative TREE stays with the folder that moved.
+- **A run that goes well can print a false alarm,** which begins "A link that points outside its folder
+  was denied". It comes when the build swaps a folder for a link that leads out of the tree. Ignore its
+  advice on package.stet.
+- **Stet's runtime reads any links on FILE's path as the program starts.** If one is in the tree, that
+  raises its access time, even in a release whose build goes on to fail. The runtime also reads the
+  system's memory limits from /proc and /sys.
+
+### Races
+- **The tool's last look at a file and its clamp are separate system calls,** normally microseconds
+  apart. A program that opens the file in that gap has it clamped under it, and the file is clamped
+  again after it's closed. One that gives the file an earlier time in that gap has that time raised to
+  the epoch. In a race against `--quiet 1ms`, that happened to 2 of 61,000 opens and 2 of 40,000 early
+  times, with exit code 0.
+- **Only the watch shows a program that opens a file for writing and closes it unchanged.** So that
+  doesn't delay a clamp if the watch loses it, if the tree can't be watched, if it uses a hard link
+  outside the tree, or if it's after the tool last read the watch. That's read before each batch of up
+  to 1,000 files.
+- **A write during the last listing can be missed if the watch can't see it,** as one by a memory map
+  or by a hard link outside the tree. If the tree can't be watched, a second listing stands in, and any
+  write during that one can be missed.
+- **A link that's swapped into FILE's path during the save is followed.** So the report can land in the
+  tree and leave a release late, with exit code 0. After a release's build has failed, the tool also
+  can't tell that FILE is in a second mount of the tree.
+- **A link that takes the tree's place just as the watch is set up is followed by the watch.** The
+  folders behind it are listed, but nothing in them is clamped.
