@@ -241,6 +241,19 @@ test "a file that's rewritten around the last listing, and can't be looked at, i
   expect code == 125 and has_logged("failed: \"a\": access is denied")
 }
 
+test "a change that calls for another listing is a failure, if there's no time for one" {
+  code = run_beside("--max-wait 0s out brief", () => {
+    pause(0.12s)
+    top().remove("old", durable: false)
+  })
+
+  expect code == 125
+  expect Log.lines == [
+    "timeclamp: failed: \"out\": it has changed since it was read",
+    "timeclamp: 0 clamped, 0 skipped (0 already early, 0 unchanged, 0 special), 0 still busy, 1 failed",
+  ]
+}
+
 test "a clamp that failed during the build is tried again at its end" {
   code = run_beside("out make", () => {
     write("a")
