@@ -4,7 +4,7 @@
 // another hard link, so a run ends with a `check`, which looks at every file.
 import file_watch { TreeWatch }
 import io
-import system { Setting, Stat }
+import system { Setting }
 import tasks
 import unix { Change }
 import ./clamp { Rules }
@@ -12,6 +12,7 @@ import ./ledger { Ledger }
 import ./root { Root }
 import ./tree { FileId }
 import ./waits { Wait }
+import ./watcher { Watcher }
 
 // How often the waiting files are checked for one that's due.
 const tick = 50ms
@@ -23,29 +24,9 @@ const gathering_time = 5ms
 // The most files to try between two waits, so that changes and signals are noticed meanwhile.
 const batch_size = 1000
 
-// How long to pause between sweeps, if the tree can't be watched.
-const polling_gap = 1s
-
-// A read takes all the changes that are queued, or at least 240 of them. So this many get past any
-// that were there before the first, even if Linux queues 200 times its usual 16,384. Without a
-// limit, a daemon that never pauses would keep the tool reading.
-const max_backlog_reads = 16_384
-
-// A read that's busy runs for a millisecond at each turn, and needs about ten for a full queue.
-const turns_for_a_read = 200
-
-// What a failure of the watch counts as.
-const watch_ended = Change { id: -1, kind: :watch_ended }
-
-// How changes are noticed.
-type Source =
-  | detached  // The folder is missing, or its watch has ended.
-  | watching(TreeWatch, folder: Stat)
-  | polling(next_sweep: MonotonicTime)
-
 pub type Follower {
   pub readonly root: Root,
-  source: Source = :detached,
+  watcher: Watcher = Watcher.detached(),
   pub readonly files: Ledger,
   // What the last sweep couldn't look at.
   pub readonly unreadable: List<io.Error> = [],
@@ -92,24 +73,20 @@ pub fn Follower.start(path: Setting, rules: Rules) -> Follower {
   if rules.is_release { return Follower { root, files: Ledger.new(rules, Map()) } }
 
   // The watch begins before the listing, so that no file can change unseen between the two.
-  source = attach(root.path, top)
-  Follower { root, source, files: Ledger.new(rules, tree.list(top).files) }
+  watcher = Watcher.start(root.path, top)
+  Follower { root, watcher, files: Ledger.new(rules, tree.list(top).files) }
 }
 
 // Waits briefly for changes, which the caller has to pass to `advance`. A cancel loses none.
 pub fn Follower.wait(edit self) -> List<Change> {
   claim every TreeWatch.next(_) returned batch { batch is none or batch == result }
 
-  if @due.is_empty() { _ = tasks.sleep(gathering_time) }
-  time = if @due.is_empty() { tick } else { 1ms }
-  if edit @source is :watching(watch, _) {
-    batch = tasks.limit_waits(time, () => watch.next()) catch _ { return [watch_ended] }
-    if batch is none and time == tick and not tasks.is_canceled() { @arrivals.clear() }
-    return batch else []
-  }
+  if not @due.is_empty() { return @watcher.wait(1ms) else [] }
 
-  _ = tasks.sleep(time)
-  []
+  _ = tasks.sleep(gathering_time)
+  changes = @watcher.wait(tick)
+  if changes is none { @arrivals.clear() }
+  changes else []
 }
 
 // Takes note of the changes, and clamps some of the files that are due.
@@ -139,9 +116,9 @@ pub fn Follower.advance(edit self, changes: [Change]) {
 
   if @mend_watch(top, changes) {
     @sweep()
-  } else if @source is :polling(next_sweep) and Clock.monotonic() >= next_sweep {
+  } else if @watcher.is_poll_due() {
     @sweep()
-    @source = :polling(Clock.monotonic() + polling_gap)
+    @watcher.schedule_poll()
   }
 
   @clamp_due(top)
@@ -164,7 +141,7 @@ pub fn Follower.check(edit self) -> Bool {
   if not @files.is_settled() { return false }
 
   // A file may have changed after the sweep had passed it.
-  if @source is not :watching(_, _) {
+  if not @watcher.is_watching() {
     @sweep()
   } else if not (@catch_up(@wait()) and @is_swept) {
     if @files.is_settled() and @unreadable.is_empty() {
@@ -184,15 +161,16 @@ fn Follower.catch_up(edit self, first: [Change]) -> Bool {
   claim every name, wait in @files.waiting {
     wait.writer is :unchecked
       or (outlasts(old @files, first, name, wait)
-        and every read_backlog(_) returned backlog { outlasts(old @files, backlog, name, wait) })
+        and every Watcher.read_backlog(_) returned backlog {
+          outlasts(old @files, backlog, name, wait)
+        })
   }
 
   claim if result and @is_swept {
     old @is_swept and @unreadable == old @unreadable and @files.keeps_track_of(old @files)
   }
 
-  backlog = if edit @source is :watching(watch, _) { read_backlog(edit watch) } else { [] }
-  changes = first + backlog
+  changes = first + @watcher.read_backlog()
   top = @root.open() catch e {
     @lose_tree(e)
     return false
@@ -200,32 +178,6 @@ fn Follower.catch_up(edit self, first: [Change]) -> Bool {
 
   @note(top, changes)
   not @mend_watch(top, changes) and not changes.any(change => change.kind is :unreadable)
-}
-
-// Reads until the watch has to wait. A time limit couldn't tell that from a busy machine, or from a
-// long run of changes that the watch leaves out, as it does those in a folder that has moved away.
-fn read_backlog(edit watch: TreeWatch) -> List<Change> {
-  claim every TreeWatch.next(_) returned read {
-    if read is some(batch) {
-      every change in batch { result.has(change) }
-    }
-  }
-
-  var changes = List<Change>()
-  for _ in 0..max_backlog_reads {
-    batch = tasks.cancel_when(
-      () => watch.next(),
-      () => {
-        for _ in 0..turns_for_a_read { _ = tasks.sleep(0s) }
-      },
-    ) catch _ {
-      return changes + [watch_ended]
-    }
-
-    changes.append(batch else break)
-  }
-
-  changes
 }
 
 // Looks at every file in the tree.
@@ -252,7 +204,7 @@ pub fn Follower.retry_failures(edit self) {
 }
 
 fn Follower.lose_tree(edit self, take failure: io.Error) {
-  @source = :detached
+  @watcher = Watcher.detached()
   @files.observe_all(Map(), Clock.monotonic())
   @unreadable = [@about_tree(failure)]
   @folders = Set()
@@ -268,40 +220,15 @@ fn Follower.about_tree(self, take failure: io.Error) -> io.Error {
 
 // Starts a new watch if one is needed. Returns whether any changes may have been missed.
 fn Follower.mend_watch(edit self, top: io.Folder, changes: [Change]) -> Bool {
-  if changes.any(change => change.kind is :watch_ended) or @needs_new_watch(top) {
-    @source = attach(@root.path, top)
-    @lose_track()
-    return true
-  }
-
-  changes.any(change => change.kind is :events_lost)
+  has_missed_changes = @watcher.mend(@root.path, top, changes)
+  if has_missed_changes { @lose_track() }
+  has_missed_changes
 }
 
 // Any folder may have been replaced unseen.
 fn Follower.lose_track(edit self) {
   @lost_folders.add(tree.top_name)
   @arrivals.add(tree.top_name)
-}
-
-fn Follower.needs_new_watch(self, top: io.Folder) -> Bool {
-  match @source {
-    :detached => true
-    // A watch isn't told when a folder above the tree is moved, and another takes its place.
-    :watching(_, watched) =>
-      (top.stat() catch _ { none }) is some(now) and not now.is_same_file(watched)
-    :polling(_) => false
-  }
-}
-
-fn attach(path: Path, top: io.Folder) -> Source {
-  {
-    folder = top.stat() else return :detached
-    :watching(file_watch.watch_tree(path, []), folder)
-  } catch e {
-    if tree.is_gone(e) { return :detached }
-    Log.line("timeclamp: can't watch {e}, so it will be scanned instead")
-    :polling(Clock.monotonic() + polling_gap)
-  }
 }
 
 fn Follower.note(edit self, top: io.Folder, changes: [Change]) {

@@ -356,10 +356,10 @@ test "whatever hides the files for a while, just those that changed are clamped"
 
 // Starts as if `change` came after the watch began, but before the first listing got to its file.
 fn start_during(change: fn() fails io.Error) -> Follower {
-  source = attach("out", top())
+  watcher = Watcher.start("out", top())
   change()
   var follower = start()
-  follower.source = source
+  follower.watcher = watcher
   follower
 }
 
