@@ -36,13 +36,6 @@ pub type Follower {
   pub readonly is_swept: Bool = false,
   // The files that were found to be due, and haven't been tried yet.
   due: List<Text> = [],
-  // The folders that the watch has ever lost, which may include the top. What it reports there may
-  // be about another file with an old one's name. When it finds a folder again, it also reports all
-  // of its files as written, though nobody need have touched them.
-  lost_folders: Set<Text> = Set(),
-  // The names there, or the top, that may have gone to another file since the watch last had
-  // nothing to report. A look at one may have been ahead of the changes that are still to be read.
-  arrivals: Set<Text> = Set(),
 }
   claim every method { @files.has_same_start(old @files) }
   // Only `advance` can give a file a wait that allows a clamp.
@@ -59,7 +52,7 @@ pub fn Follower.start(path: Setting, rules: Rules) -> Follower {
 
   // The files that count as old are those of a listing.
   claim if succeeds {
-    every name, file in result.files.existing {
+    every name, file in result.files.old_files.at_start {
       last tree.list returned listing and listing.files.get(name) == file
     }
   }
@@ -85,7 +78,7 @@ pub fn Follower.wait(edit self) -> List<Change> {
 
   _ = tasks.sleep(gathering_time)
   changes = @watcher.wait(tick)
-  if changes is none { @arrivals.clear() }
+  if changes is none { @files.note_silence() }
   changes else []
 }
 
@@ -221,14 +214,8 @@ fn Follower.about_tree(self, take failure: io.Error) -> io.Error {
 // Starts a new watch if one is needed. Returns whether any changes may have been missed.
 fn Follower.mend_watch(edit self, top: io.Folder, changes: [Change]) -> Bool {
   has_missed_changes = @watcher.mend(@root.path, top, changes)
-  if has_missed_changes { @lose_track() }
+  if has_missed_changes { @files.note_missed_changes() }
   has_missed_changes
-}
-
-// Any folder may have been replaced unseen.
-fn Follower.lose_track(edit self) {
-  @lost_folders.add(tree.top_name)
-  @arrivals.add(tree.top_name)
 }
 
 fn Follower.note(edit self, top: io.Folder, changes: [Change]) {
@@ -238,7 +225,7 @@ fn Follower.note(edit self, top: io.Folder, changes: [Change]) {
 
   claim if @is_swept { old @is_swept and @files.keeps_track_of(old @files) }
 
-  @touch_reported(changes)
+  @files.note_reports(changes)
   with_folders = @files.rules.is_release
   written = changed_files(changes, with_folders)
   var written_ids = Set<FileId>()
@@ -257,11 +244,11 @@ fn Follower.note(edit self, top: io.Folder, changes: [Change]) {
     }
 
     if found is some(file) and not file.is_special() {
-      if @files.is_untouched(name, file) {
-        // The last sweep may have found another file in its place.
-        if not @files.was_seen_untouched(name) { @is_swept = false }
-        @files.observe(name, file, Clock.monotonic())
-      } else if was_written {
+      is_old = @files.old_files.is_unchanged(name, file)
+
+      // The last sweep may have found another file in its place.
+      if is_old and not @files.is_skipped_as_unchanged(name) { @is_swept = false }
+      if was_written and not is_old {
         @files.restart(name, file, Clock.monotonic())
         written_ids.add(file.id)
       } else {
@@ -277,43 +264,6 @@ fn Follower.note(edit self, top: io.Folder, changes: [Change]) {
 
   // The watch only reports the name that the writer used.
   @files.restart_links(written_ids, Clock.monotonic())
-}
-
-// An old file that's reported has changed, even if no look shows it, as when the first listing came
-// too late. In a lost folder, that only goes for a write that can't have been to another file.
-fn Follower.touch_reported(edit self, changes: [Change]) {
-  // These come first, since a swap reports the files of the new folder before the old one's move.
-  for change in changes {
-    if change.is_folder and change.kind is :moved_away | :unreadable {
-      @lost_folders.add(system.decode_file_name(change.name))
-    }
-  }
-
-  for change in changes {
-    if change.kind is :events_lost { @lose_track() }
-    name = system.decode_file_name(change.name)
-    if change.is_folder or not @files.untouched.has(name) { continue }
-    if not is_under(@lost_folders, name) {
-      @files.touch(name)
-    } else if change.kind is :created | :moved_here {
-      @arrivals.add(name)
-    } else if change.kind is :written | :closed_after_write
-        and @files.was_seen_untouched(name)
-        and not is_under(@arrivals, name) {
-      @files.touch(name)
-    }
-  }
-}
-
-// Whether `paths` has the name, or a folder above it.
-fn is_under(paths: Set<Text>, name: Str) -> Bool {
-  var path = name
-  while not paths.has(path) {
-    (parent, some(_)) = path.cut_last('/') else return paths.has(tree.top_name)
-    path = parent
-  }
-
-  true
 }
 
 fn Follower.forget(edit self, name: Str) {

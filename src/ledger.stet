@@ -1,7 +1,9 @@
 // Keeps track of which files are waiting to settle, and what became of the others. It uses no
 // ports. In a release, a folder is kept as a file is.
 import system { FileTime }
+import unix { Change }
 import ./clamp { Outcome, Rules, Verdict }
+import ./old_files { OldFiles }
 import ./times { Epoch }
 import ./tree { FileId, Snapshot }
 import ./waits { Wait }
@@ -10,8 +12,7 @@ import ./waits { Wait }
 pub data Done { file: Snapshot, verdict: Verdict }
 
 // Whether the verdict is still true of a file that now looks like `current`. It isn't if a read has
-// raised the access time of a file that was early. Only `Ledger.untouched` can vouch for an old
-// file.
+// raised the access time of a file that was early. Only `OldFiles` can vouch for an old file.
 fn Done.covers(self, current: Snapshot, epoch: Epoch) -> Bool {
   claim if result { current.id == @file.id and current.changed == @file.changed }
   claim if result and @verdict is :clamped | :already_early { current.is_early(epoch) }
@@ -29,28 +30,25 @@ pub type Ledger {
   // The modification time that each clamp left. With it, a clamped file still counts as clamped
   // after a rename, or under a second name.
   clamps: Map<FileId, FileTime> = Map(),
-  // The files that were there before the run.
-  pub readonly existing: ProofOnly<Map<Text, Snapshot>>,
-  // Those of them that aren't known to have changed. One stays here while it can't be seen, even if
-  // another file has its name meanwhile.
-  pub readonly untouched: Map<Text, Snapshot>,
+  pub readonly old_files: OldFiles,
 }
-  // An untouched file never waits for a clamp.
-  claim every name, file in @untouched {
-    @existing.get(name) == file
-      and not (@waiting.get(name) is some(wait) and wait.file.is_unchanged_since(file))
+  // An old file that counts as unchanged never waits for a clamp.
+  claim every name, file in @old_files.unreported {
+    not (@waiting.get(name) is some(wait) and wait.file.is_unchanged_since(file))
       and (@done.get(name) is not some(done)
         or not done.file.is_unchanged_since(file)
         or done == Done { file, verdict: :unchanged })
   }
-  // It stays untouched, whatever else is seen under its name.
-  claim every method except [touch] { identical(@untouched, old @untouched) }
+  // Only a report counts against it, whatever else is seen under its name.
+  claim every method except [note_reports] {
+    identical(@old_files.unreported, old @old_files.unreported)
+  }
   // Nothing counts as old in a release.
-  claim not @rules.is_release or @existing.is_empty()
+  claim not @rules.is_release or @old_files.at_start.is_empty()
   // A file is only skipped as unchanged, or as special, if it is. In a release, a special one is
   // early.
   claim every name, done in @done {
-    (done.verdict is not :unchanged or @existing.get(name) == done.file)
+    (done.verdict is not :unchanged or @old_files.at_start.get(name) == done.file)
       and (done.verdict is not :special or @rules.may_skip_as_special(done.file))
   }
   claim every method { @has_same_start(old self) }
@@ -69,15 +67,11 @@ pub type Ledger {
 pub fn Ledger.new(rules: Rules, existing: Map<Text, Snapshot>) -> Ledger {
   proved require not rules.is_release or existing.is_empty()
 
-  var done = Map<Text, Done>(), untouched = Map<Text, Snapshot>()
-  for name, file in existing {
-    // The summary will change the log after the last look at it, so that always counts as new.
-    if file.id == rules.own_log { continue }
-    done[name] = Done { file, verdict: :unchanged }
-    untouched[name] = file
-  }
+  old_files = OldFiles.new(existing, summary_file: rules.own_log)
+  var done = Map<Text, Done>()
+  for name, file in old_files.unreported { done[name] = Done { file, verdict: :unchanged } }
 
-  Ledger { rules, done, existing: proof_only(existing), untouched }
+  Ledger { rules, done, old_files }
 }
 
 pub fn Ledger.is_settled(self) -> Bool { @waiting.is_empty() }
@@ -87,13 +81,12 @@ pub fn Ledger.has_file(self, name: Str) -> Bool {
   @waiting.has(name) or (@done.get(name) is some(done) and not done.file.is_special())
 }
 
-// Whether this is the file that had the name before the run, and it isn't known to have changed.
-pub fn Ledger.is_untouched(self, name: Str, file: Snapshot) -> Bool {
-  @untouched.get(name) is some(first) and file.is_unchanged_since(first)
-}
+// Whether the last look at the name found an old file that counted as unchanged.
+pub fn Ledger.is_skipped_as_unchanged(self, name: Str) -> Bool { is_unchanged_in(@done, name) }
 
-// Whether the name was last seen as such a file.
-pub fn Ledger.was_seen_untouched(self, name: Str) -> Bool { @done.get(name)?.verdict == :unchanged }
+fn is_unchanged_in(done: Map<Text, Done>, name: Str) -> Bool {
+  done.get(name)?.verdict == :unchanged
+}
 
 // Whether the file was last seen in the tree, under any name.
 pub fn Ledger.has_id(self, id: FileId) -> Bool {
@@ -114,14 +107,19 @@ pub fn Ledger.due(self, now: MonotonicTime) -> List<Text> {
   })
 }
 
-// Notes that the file which had this name before the run has changed, even if no look shows it.
-pub fn Ledger.touch(edit self, name: Str) { _ = @untouched.swap_remove(name) }
+// These three pass the watch's news on to `old_files`, which explains them.
+pub fn Ledger.note_reports(edit self, changes: [Change]) {
+  @old_files.note_reports(changes, name => is_unchanged_in(@done, name))
+}
 
-// Starts a file's wait, whatever was known of it, unless it's untouched. `now` has to be read after
-// the look.
+pub fn Ledger.note_missed_changes(edit self) { @old_files.note_missed_changes() }
+pub fn Ledger.note_silence(edit self) { @old_files.note_silence() }
+
+// Starts a file's wait, whatever was known of it, unless it's old and unchanged. `now` has to be
+// read after the look.
 pub fn Ledger.restart(edit self, name: Str, file: Snapshot, now: MonotonicTime) {
   claim file.is_special()
-    or @is_untouched(name, file)
+    or @old_files.is_unchanged(name, file)
     or @waiting.get(name) == Wait.unchecked(file, now)
 
   @record(name, :waiting(Wait.unchecked(file, now)))
@@ -139,19 +137,14 @@ pub fn Ledger.restart_links(edit self, ids: Set<FileId>, now: MonotonicTime) {
 pub fn Ledger.observe(edit self, name: Str, file: Snapshot, now: MonotonicTime) {
   claim @accounts_for(name, file)
 
-  if @untouched.get(name) is some(first) and file.is_unchanged_since(first) {
-    _ = @waiting.swap_remove(name)
-    @done[name] = Done { file: first, verdict: :unchanged }
-    return
-  }
+  if not @is_up_to_date(name, file) { @restart(name, file, now) }
+}
 
-  is_known = if @waiting.get(name) is some(wait) {
-    file.is_unchanged_since(wait.file)
-  } else {
-    @done.get(name) is some(done) and done.covers(file, @rules.epoch)
-  }
-
-  if not is_known { @restart(name, file, now) }
+fn Ledger.is_up_to_date(self, name: Str, file: Snapshot) -> Bool {
+  if @waiting.get(name) is some(wait) { return file.is_unchanged_since(wait.file) }
+  done = @done.get(name) else return false
+  if done.verdict is :unchanged { return @old_files.is_unchanged(name, file) }
+  done.covers(file, @rules.epoch)
 }
 
 // Observes a listing of the whole tree, and forgets the files that aren't in it.
@@ -182,12 +175,10 @@ pub fn Ledger.record(edit self, name: Str, outcome: Outcome) {
   _ = @done.swap_remove(name)
   match outcome {
     :gone => {}
-    // It's back, in place of another that had its name.
-    :waiting(Wait { file, .. }) | :settled(file, _)
-      if @is_untouched(name, file) => @done[name] = Done {
-        file: @untouched[name],
-        verdict: :unchanged,
-      }
+    // An old file is back, after it was out of sight or another had its name.
+    :waiting(Wait { file, .. }) | :settled(file, _) if @old_files.is_unchanged(name, file) => {
+      @done[name] = Done { file: @old_files.unreported[name], verdict: :unchanged }
+    }
     :waiting(wait) if wait.file.is_special() => @done[name] = Done {
       file: wait.file,
       verdict: @rules.judge_special(wait.file),
@@ -216,11 +207,13 @@ pub spec fn Ledger.accounts_for(self, name: Str, file: Snapshot) -> Bool {
 
 // The file was there before the run, with the same inode and ctime.
 pub spec fn Ledger.had(self, name: Str, file: Snapshot) -> Bool {
-  @existing.get(name) is some(first) and first.id == file.id and first.changed == file.changed
+  @old_files.at_start.get(name) is some(first)
+    and first.id == file.id
+    and first.changed == file.changed
 }
 
 pub spec fn Ledger.has_same_start(self, earlier: Ledger) -> Bool {
-  @rules == earlier.rules and identical(@existing, earlier.existing)
+  @rules == earlier.rules and identical(@old_files.at_start, earlier.old_files.at_start)
 }
 
 // It accounts for every file that `earlier` did.
