@@ -11,6 +11,7 @@ import ./clamp { Rules }
 import ./ledger { Ledger }
 import ./root { Root }
 import ./tree { FileId }
+import ./updates
 import ./waits { Wait }
 import ./watcher { Watcher }
 
@@ -87,11 +88,11 @@ pub fn Follower.advance(edit self, changes: [Change]) {
   // A write, or a writer's close, ends the wait that the file had. So does a change to a folder's
   // entries. That wait is neither used for an attempt nor kept for a later one.
   claim before clamp.attempt(_, name, wait, _) {
-    is_new(name, wait) or outlasts(old @files, changes, name, wait)
+    is_new(name, wait) or updates.outlasts(old @files, changes, name, wait)
   }
 
   claim every name, wait in @files.waiting {
-    is_new(name, wait) or outlasts(old @files, changes, name, wait)
+    is_new(name, wait) or updates.outlasts(old @files, changes, name, wait)
   }
 
   // It only counts as swept if it has just swept, or has kept all that the last sweep found.
@@ -105,7 +106,7 @@ pub fn Follower.advance(edit self, changes: [Change]) {
   }
 
   top = @root.open() catch e { return @lose_tree(e) }
-  @note(top, changes)
+  if updates.apply(edit @files, top, changes) { @is_swept = false }
 
   if @mend_watch(top, changes) {
     @sweep()
@@ -153,9 +154,9 @@ fn Follower.catch_up(edit self, first: [Change]) -> Bool {
   // A wait is only kept if none of those changes ends it.
   claim every name, wait in @files.waiting {
     wait.writer is :unchecked
-      or (outlasts(old @files, first, name, wait)
+      or (updates.outlasts(old @files, first, name, wait)
         and every Watcher.read_backlog(_) returned backlog {
-          outlasts(old @files, backlog, name, wait)
+          updates.outlasts(old @files, backlog, name, wait)
         })
   }
 
@@ -169,7 +170,7 @@ fn Follower.catch_up(edit self, first: [Change]) -> Bool {
     return false
   }
 
-  @note(top, changes)
+  if updates.apply(edit @files, top, changes) { @is_swept = false }
   not @mend_watch(top, changes) and not changes.any(change => change.kind is :unreadable)
 }
 
@@ -218,86 +219,6 @@ fn Follower.mend_watch(edit self, top: io.Folder, changes: [Change]) -> Bool {
   has_missed_changes
 }
 
-fn Follower.note(edit self, top: io.Folder, changes: [Change]) {
-  claim every name, wait in @files.waiting {
-    wait.writer is :unchecked or outlasts(old @files, changes, name, wait)
-  }
-
-  claim if @is_swept { old @is_swept and @files.keeps_track_of(old @files) }
-
-  @files.note_reports(changes)
-  with_folders = @files.rules.is_release
-  written = changed_files(changes, with_folders)
-  var written_ids = Set<FileId>()
-  for name, was_written in written {
-    invariant every other, wait in @files.waiting {
-      wait.writer is :unchecked
-        or ((old @files).waiting.get(other) == wait
-          and (_rest.has(other) or written.get(other) != true))
-    }
-
-    invariant if @is_swept { old @is_swept and @files.keeps_track_of(old @files) }
-
-    found = tree.look(top, name, with_folders) catch _ {
-      @forget(name)  // The next sweep finds it or reports it.
-      continue
-    }
-
-    if found is some(file) and not file.is_special() {
-      is_old = @files.old_files.is_unchanged(name, file)
-
-      // The last sweep may have found another file in its place.
-      if is_old and not @files.is_skipped_as_unchanged(name) { @is_swept = false }
-      if was_written and not is_old {
-        @files.restart(name, file, Clock.monotonic())
-        written_ids.add(file.id)
-      } else {
-        @files.observe(name, file, Clock.monotonic())
-      }
-    } else if @files.has_file(name)
-        or (found is some(pipe) and @files.has_turned_late(name, pipe)) {
-      // Any other pipe, or a file that came and went unseen, calls for no sweep. Otherwise a
-      // daemon's could prolong the run.
-      @forget(name)
-    }
-  }
-
-  // The watch only reports the name that the writer used.
-  @files.restart_links(written_ids, Clock.monotonic())
-}
-
-fn Follower.forget(edit self, name: Str) {
-  @files.record(name, :gone)
-  @is_swept = false
-}
-
-// The files that the changes name, and whether each was written. Any other change has to show in
-// the file's metadata, because this tool's own clamps are reported too. A folder is written when an
-// entry is added, removed or renamed.
-fn changed_files(changes: [Change], with_folders: Bool) -> Map<Text, Bool> {
-  claim every name: Text {
-    if reports_write(changes, name) { result.get(name) == true }
-  }
-
-  claim every name: Text {
-    if with_folders and reports_entry_change(changes, name) { result.get(name) == true }
-  }
-
-  var names = Map<Text, Bool>()
-  for change in changes {
-    if (change.is_folder or change.name.is_empty()) and not with_folders { continue }
-    name = system.decode_file_name(change.name)
-    if with_folders and change.kind is :created | :removed | :moved_away | :moved_here {
-      names[tree.parent(name)] = true
-    }
-
-    edit was_written = names.get_or_insert(name, false)
-    if change.kind is :written | :closed_after_write { was_written = true }
-  }
-
-  names
-}
-
 fn Follower.clamp_due(edit self, top: io.Folder) {
   claim before clamp.attempt(_, name, wait, _) {
     is_new(name, wait) or (old @files).waiting.get(name) == wait
@@ -320,29 +241,6 @@ fn Follower.clamp_due(edit self, top: io.Folder) {
     wait = @files.waiting.get(name) else continue  // It has been removed since it fell due.
     @files.record(name, clamp.attempt(top, name, wait, @files.rules))
     @is_swept = false
-  }
-}
-
-// The file had this wait in `earlier`, and none of the changes is a write to it.
-spec fn outlasts(earlier: Ledger, changes: [Change], name: Str, wait: Wait) -> Bool {
-  earlier.waiting.get(name) == wait
-    and not reports_write(changes, name)
-    and not (earlier.rules.is_release and reports_entry_change(changes, name))
-}
-
-spec fn reports_entry_change(changes: [Change], folder: Str) -> Bool {
-  any change in changes {
-    change.kind is :created | :removed | :moved_away | :moved_here
-      and tree.parent(system.decode_file_name(change.name)) == folder
-  }
-}
-
-spec fn reports_write(changes: [Change], name: Str) -> Bool {
-  any change in changes {
-    change.kind is :written | :closed_after_write
-      and not change.is_folder
-      and not change.name.is_empty()
-      and system.decode_file_name(change.name) == name
   }
 }
 
