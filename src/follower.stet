@@ -1,4 +1,5 @@
-// Follows the output tree, and clamps its files as they settle.
+// Follows the output tree, and clamps its files as they settle. The watcher reports changes,
+// `updates` enters them in the ledger, and the scheduler tries the files that fall due there.
 //
 // The watch makes the clamps prompt. It misses reads, writes through a memory map and writes by
 // another hard link, so a run ends with a `check`, which looks at every file.
@@ -10,9 +11,9 @@ import unix { Change }
 import ./clamp { Rules }
 import ./ledger { Ledger }
 import ./root { Root }
+import ./scheduler { Scheduler }
 import ./tree { FileId }
 import ./updates
-import ./waits { Wait }
 import ./watcher { Watcher }
 
 // How often the waiting files are checked for one that's due.
@@ -22,21 +23,17 @@ const tick = 50ms
 // read, a build's every small write would wake this tool.
 const gathering_time = 5ms
 
-// The most files to try between two waits, so that changes and signals are noticed meanwhile.
-const batch_size = 1000
-
 pub type Follower {
   pub readonly root: Root,
   watcher: Watcher = Watcher.detached(),
   pub readonly files: Ledger,
+  scheduler: Scheduler = Scheduler.new(),
   // What the last sweep couldn't look at.
   pub readonly unreadable: List<io.Error> = [],
   // The folders that it found.
   folders: Set<FileId> = Set(),
   // No file has been tried or forgotten since the last sweep.
   pub readonly is_swept: Bool = false,
-  // The files that were found to be due, and haven't been tried yet.
-  due: List<Text> = [],
 }
   claim every method { @files.has_same_start(old @files) }
   // Only `advance` can give a file a wait that allows a clamp.
@@ -75,7 +72,8 @@ pub fn Follower.start(path: Setting, rules: Rules) -> Follower {
 pub fn Follower.wait(edit self) -> List<Change> {
   claim every TreeWatch.next(_) returned batch { batch is none or batch == result }
 
-  if not @due.is_empty() { return @watcher.wait(1ms) else [] }
+  // The next batch is ready, so this only lets changes and signals in.
+  if @scheduler.has_next_batch() { return @watcher.wait(1ms) else [] }
 
   _ = tasks.sleep(gathering_time)
   changes = @watcher.wait(tick)
@@ -88,11 +86,11 @@ pub fn Follower.advance(edit self, changes: [Change]) {
   // A write, or a writer's close, ends the wait that the file had. So does a change to a folder's
   // entries. That wait is neither used for an attempt nor kept for a later one.
   claim before clamp.attempt(_, name, wait, _) {
-    is_new(name, wait) or updates.outlasts(old @files, changes, name, wait)
+    scheduler.is_new(name, wait) or updates.outlasts(old @files, changes, name, wait)
   }
 
   claim every name, wait in @files.waiting {
-    is_new(name, wait) or updates.outlasts(old @files, changes, name, wait)
+    scheduler.is_new(name, wait) or updates.outlasts(old @files, changes, name, wait)
   }
 
   // It only counts as swept if it has just swept, or has kept all that the last sweep found.
@@ -115,7 +113,7 @@ pub fn Follower.advance(edit self, changes: [Change]) {
     @watcher.schedule_poll()
   }
 
-  @clamp_due(top)
+  if @scheduler.try_batch(top, edit @files) { @is_swept = false }
 }
 
 // Looks at every file in the tree, and returns whether there's nothing more to do. If it can't be
@@ -203,7 +201,7 @@ fn Follower.lose_tree(edit self, take failure: io.Error) {
   @unreadable = [@about_tree(failure)]
   @folders = Set()
   @is_swept = true
-  @due.clear()
+  @scheduler = Scheduler.new()
 }
 
 // A release has a name for the tree's own folder. If there's no such folder, the path says more.
@@ -217,37 +215,6 @@ fn Follower.mend_watch(edit self, top: io.Folder, changes: [Change]) -> Bool {
   has_missed_changes = @watcher.mend(@root.path, top, changes)
   if has_missed_changes { @files.note_missed_changes() }
   has_missed_changes
-}
-
-fn Follower.clamp_due(edit self, top: io.Folder) {
-  claim before clamp.attempt(_, name, wait, _) {
-    is_new(name, wait) or (old @files).waiting.get(name) == wait
-  }
-
-  claim every name, wait in @files.waiting {
-    is_new(name, wait) or (old @files).waiting.get(name) == wait
-  }
-
-  claim if @is_swept {
-    old @is_swept and identical(@files, old @files) and clamp.attempt never called
-  }
-
-  if @due.is_empty() { @due = @files.due(Clock.monotonic()) }
-  for name in @due.split_off(max(@due.size - batch_size, 0)) {
-    invariant every other, its_wait in @files.waiting {
-      is_new(other, its_wait) or (old @files).waiting.get(other) == its_wait
-    }
-
-    wait = @files.waiting.get(name) else continue  // It has been removed since it fell due.
-    @files.record(name, clamp.attempt(top, name, wait, @files.rules))
-    @is_swept = false
-  }
-}
-
-// The wait allows no clamp, or else an attempt during this call has returned it.
-spec fn is_new(name: Str, wait: Wait) -> Bool {
-  wait.writer is :unchecked
-    or any clamp.attempt(_, tried, _, _) returned :waiting(next) { tried == name and next == wait }
 }
 
 pub spec fn has_listed_since_last_attempt() -> Bool {

@@ -85,10 +85,11 @@ test "a file that changes between falling due and its turn waits again" {
   // Between batches the watch gets 1 ms, and the fake one would take 2 ms to answer.
   sim.set_max_delay(0ms)
   var follower = start()
-  for index in 0..batch_size + 2 { write("f{index}") }
+  for index in 0..scheduler.batch_size + 2 { write("f{index}") }
   while FileControl.set_times_in never called { follower.advance(follower.wait()) }
 
-  [reopened, removed] = copy follower.due else panic("two files are left for the next batch")
+  [reopened, removed] =
+    copy follower.scheduler.due else panic("two files are left for the next batch")
   _ = top().open_to_write(reopened, durable: false)
   top().remove(removed, durable: false)
   follower.run_for(3.9s)
