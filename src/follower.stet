@@ -2,7 +2,7 @@
 // `updates` enters them in the ledger, and the scheduler tries the files that fall due there.
 //
 // The watch makes the clamps prompt. It misses reads, writes through a memory map and writes by
-// another hard link, so a run ends with a `check`, which looks at every file.
+// another hard link, so a run ends with a listing, which looks at every file.
 import file_watch { TreeWatch }
 import io
 import system { Setting }
@@ -16,7 +16,7 @@ import ./tree { FileId }
 import ./updates
 import ./watcher { Watcher }
 
-// How often the waiting files are checked for one that's due.
+// How often the scheduler looks for files that are due.
 const tick = 50ms
 
 // The kernel merges the repeats of an event that hasn't been read. Without this pause before each
@@ -28,12 +28,12 @@ pub type Follower {
   watcher: Watcher = Watcher.detached(),
   pub readonly files: Ledger,
   scheduler: Scheduler = Scheduler.new(),
-  // What the last sweep couldn't look at.
+  // What the last listing couldn't look at.
   pub readonly unreadable: List<io.Error> = [],
   // The folders that it found.
   folders: Set<FileId> = Set(),
-  // No file has been tried or forgotten since the last sweep.
-  pub readonly is_swept: Bool = false,
+  // No file has been tried or forgotten since the last listing.
+  pub readonly is_listing_current: Bool = false,
 }
   claim every method { @files.has_same_start(old @files) }
   // Only `advance` can give a file a wait that allows a clamp.
@@ -93,10 +93,10 @@ pub fn Follower.advance(edit self, changes: [Change]) {
     scheduler.is_new(name, wait) or updates.outlasts(old @files, changes, name, wait)
   }
 
-  // It only counts as swept if it has just swept, or has kept all that the last sweep found.
-  claim if @is_swept and @unreadable.is_empty() {
+  // The listing only counts as current if it's new, or if the ledger has kept all that it found.
+  claim if @is_listing_current and @unreadable.is_empty() {
     (agrees_with_last_listing(@files) and has_listed_since_last_attempt())
-      or (old @is_swept
+      or (old @is_listing_current
         and (old @unreadable).is_empty()
         and tree.list never called
         and clamp.attempt never called
@@ -104,21 +104,21 @@ pub fn Follower.advance(edit self, changes: [Change]) {
   }
 
   top = @root.open() catch e { return @lose_tree(e) }
-  if updates.apply(edit @files, top, changes) { @is_swept = false }
+  if updates.apply(edit @files, top, changes) { @is_listing_current = false }
 
   if @mend_watch(top, changes) {
-    @sweep()
+    @list_tree()
   } else if @watcher.is_poll_due() {
-    @sweep()
+    @list_tree()
     @watcher.schedule_poll()
   }
 
-  if @scheduler.try_batch(top, edit @files) { @is_swept = false }
+  if @scheduler.try_batch(top, edit @files) { @is_listing_current = false }
 }
 
 // Looks at every file in the tree, and returns whether there's nothing more to do. If it can't be
-// sure, then a file is waiting or `unreadable` says so, until the next check.
-pub fn Follower.check(edit self) -> Bool {
+// sure, then a file is waiting or `unreadable` says so, until the next try.
+pub fn Follower.try_to_finish(edit self) -> Bool {
   claim if result { @files.is_settled() }
   claim if @files.is_settled() and @unreadable.is_empty() { agrees_with_last_listing(@files) }
 
@@ -127,15 +127,15 @@ pub fn Follower.check(edit self) -> Bool {
     any Follower.catch_up(_, first) returned _ { first == batch }
   }
 
-  // This comes first, so that older changes aren't taken for ones that spoil the sweep.
+  // This comes first, so that older changes aren't taken for ones that spoil the listing.
   _ = @catch_up([])
-  @sweep()
+  @list_tree()
   if not @files.is_settled() { return false }
 
-  // A file may have changed after the sweep had passed it.
+  // A file may have changed after the listing had passed it.
   if not @watcher.is_watching() {
-    @sweep()
-  } else if not (@catch_up(@wait()) and @is_swept) {
+    @list_tree()
+  } else if not (@catch_up(@wait()) and @is_listing_current) {
     if @files.is_settled() and @unreadable.is_empty() {
       @unreadable = [@about_tree(io.error(@root.path, :changed))]
     }
@@ -158,8 +158,8 @@ fn Follower.catch_up(edit self, first: [Change]) -> Bool {
         })
   }
 
-  claim if result and @is_swept {
-    old @is_swept and @unreadable == old @unreadable and @files.keeps_track_of(old @files)
+  claim if result and @is_listing_current {
+    old @is_listing_current and @unreadable == old @unreadable and @files.keeps_track_of(old @files)
   }
 
   changes = first + @watcher.read_backlog()
@@ -168,12 +168,12 @@ fn Follower.catch_up(edit self, first: [Change]) -> Bool {
     return false
   }
 
-  if updates.apply(edit @files, top, changes) { @is_swept = false }
+  if updates.apply(edit @files, top, changes) { @is_listing_current = false }
   not @mend_watch(top, changes) and not changes.any(change => change.kind is :unreadable)
 }
 
 // Looks at every file in the tree.
-pub fn Follower.sweep(edit self) {
+pub fn Follower.list_tree(edit self) {
   claim if @unreadable.is_empty() { agrees_with_last_listing(@files) }
 
   listing = tree.list(@root.open(), with_folders: @files.rules.is_release) catch e {
@@ -183,16 +183,16 @@ pub fn Follower.sweep(edit self) {
   @files.observe_all(listing.files, Clock.monotonic())
   @unreadable = listing.unreadable
   @folders = listing.folders
-  @is_swept = true
+  @is_listing_current = true
 }
 
 // Whether the file or folder was last seen in the tree, under any name.
 pub fn Follower.has_seen(self, id: FileId) -> Bool { @folders.has(id) or @files.has_id(id) }
 
-// Has the next sweep take up each file that failed, since the cause may have passed.
+// Has the next listing take up each file that failed, since the cause may have passed.
 pub fn Follower.retry_failures(edit self) {
   @files.forget_failures()
-  @is_swept = false
+  @is_listing_current = false
 }
 
 fn Follower.lose_tree(edit self, take failure: io.Error) {
@@ -200,7 +200,7 @@ fn Follower.lose_tree(edit self, take failure: io.Error) {
   @files.observe_all(Map(), Clock.monotonic())
   @unreadable = [@about_tree(failure)]
   @folders = Set()
-  @is_swept = true
+  @is_listing_current = true
   @scheduler = Scheduler.new()
 }
 

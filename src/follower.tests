@@ -160,12 +160,12 @@ test "nothing is clamped through a link to a folder" {
   var follower = start()
   file_details.make_symlink("../secrets", "out/link")
   follower.run_for(1s)
-  follower.sweep()
+  follower.list_tree()
   follower.run_for(5s)
   expect is_clamped("out/link") and not is_clamped("secrets/key")
 }
 
-test "when events are lost, a sweep finds the files" {
+test "when events are lost, a listing finds the files" {
   var follower = start()
   Fs.files["out/unreported"] = []
   follower.advance([Change { id: -1, kind: :events_lost }])
@@ -200,7 +200,7 @@ test "a tree is found again after the folder above it is replaced" {
   expect is_clamped("work/out/a")
 }
 
-test "with too few watches, the tree is scanned instead" {
+test "with too few watches, the tree is polled instead" {
   Fs.max_watches = each(0, 1)
   var follower = start()
   top().make_folders("lib")
@@ -212,13 +212,13 @@ test "with too few watches, the tree is scanned instead" {
   expect is_clamped("out/lib/a") and not is_clamped("out/old") and Log.lines.size == 1
 }
 
-test "without a watch, a check still finds a file that was rewritten behind its listing" {
+test "without a watch, a second listing finds a file that was rewritten behind the first" {
   Fs.max_watches = 0
   var follower = start()
   before = file_details.metadata_in(top(), "old") else panic("the file is missing")
   write("old")
   FileInfo.stat_of.answer_next(:ok(before))
-  expect not follower.check() and follower.files.waiting.keys() == ["old"]
+  expect not follower.try_to_finish() and follower.files.waiting.keys() == ["old"]
 }
 
 test "a file isn't taken for closed while the system can't tell" {
@@ -275,13 +275,13 @@ type Mishap =
 
 type Mishaps = List<(Mishap, Bool)> where it.size <= 4
 
-fn Follower.go_through(edit self, mishap: Mishap, sweeps: Bool) {
+fn Follower.go_through(edit self, mishap: Mishap, lists: Bool) {
   here = io.Folder.open_to_edit(".")
   match mishap {
     :deny(spot) => Fs.denied = [spot.path]
     // To lock or move the file itself would change it.
     :lock(:file) | :move_away(:file) | :stand_in(:file, _) => return
-    :stand_in(spot, pace) => return @go_through_copy(spot, pace, sweeps)
+    :stand_in(spot, pace) => return @go_through_copy(spot, pace, lists)
     :new_tree => {
       here.rename("out", "aside")
       here.make_folders("out")
@@ -293,7 +293,7 @@ fn Follower.go_through(edit self, mishap: Mishap, sweeps: Bool) {
     :fail_one_look => FileInfo.stat_of.answer_next(:failed(:too_many))
   }
 
-  if sweeps { @sweep() }
+  if lists { @list_tree() }
   @run_for(0.2s)
 
   match mishap {
@@ -310,7 +310,7 @@ fn Follower.go_through(edit self, mishap: Mishap, sweeps: Bool) {
   @run_for(0.2s)
 }
 
-fn Follower.go_through_copy(edit self, spot: Spot, pace: Pace, sweeps: Bool) {
+fn Follower.go_through_copy(edit self, spot: Spot, pace: Pace, lists: Bool) {
   here = io.Folder.open_to_edit(".")
   here.rename(spot.path, "aside")
   here.make_folders("out/lib")
@@ -322,7 +322,7 @@ fn Follower.go_through_copy(edit self, spot: Spot, pace: Pace, sweeps: Bool) {
     @run_for(if pace is :patient { 5s } else { 0.2s })
   }
 
-  if sweeps { @sweep() }
+  if lists { @list_tree() }
 
   write("lib/kept")
   here.remove_tree(spot.path)
@@ -343,11 +343,11 @@ test "whatever hides the files for a while, just those that changed are clamped"
   _ = top().open_to_write("lib/reopened", durable: false)
   follower.run_for(0.1s)
 
-  for (mishap, sweeps) in mishaps { follower.go_through(mishap, sweeps) }
+  for (mishap, lists) in mishaps { follower.go_through(mishap, lists) }
 
   _ = top().open_to_write("lib/reopened_later", durable: false)
   follower.retry_failures()
-  follower.sweep()
+  follower.list_tree()
   follower.run_for(5s)
   expect not is_clamped("out/old") and follower.verdict("old") == :unchanged
   expect not is_clamped("out/lib/kept") and follower.verdict("lib/kept") == :unchanged
@@ -412,7 +412,7 @@ fn start_release() -> Follower {
   top().make_folders("lib/sub")
   write("lib/a")
   var follower = Follower.start("out", Rules { epoch, quiet: 2s, is_release: true })
-  follower.sweep()
+  follower.list_tree()
   follower
 }
 
@@ -481,17 +481,17 @@ test "a busy file doesn't hold up its folder" {
   expect follower.files.waiting.keys().sorted() == ["lib/a", "old"]
 }
 
-test "an early pipe that turns late after a sweep calls for one more, and only one" {
+test "an early pipe that turns late after a listing calls for one more, and only one" {
   file_details.make_pipe("out/pipe", 0o600)
   set_times("pipe", at(5, 5))
   var follower = start_release()
   follower.run_for(3s)
 
   for seconds in [1, 2] {
-    follower.sweep()
+    follower.list_tree()
     set_times("pipe", at(epoch + seconds, 5))
     follower.advance(follower.wait())
-    expect follower.is_swept == (seconds == 2) and follower.files.is_settled()
+    expect follower.is_listing_current == (seconds == 2) and follower.files.is_settled()
   }
 
   expect follower.verdict("pipe") == :failed(:late_special)

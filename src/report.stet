@@ -25,12 +25,12 @@ const max_links = 40
 pub fn save(file: Setting, lines: [LogLine], follower: Follower) {
   claim if succeeds { has_saved(file, lines) }
 
-  // It writes once, to the path that it has checked, and otherwise only looks.
+  // It writes once, to a path that it hasn't refused, and otherwise only looks.
   claim io.save.calls.size <= 1
-  claim before io.save(path, _, _) { path == path_of(file) and check(file) returned _ }
+  claim before io.save(path, _, _) { path == path_of(file) and refuse_if_unsafe(file) returned _ }
   claim never uses files except [files.read, io.save]
 
-  check(file, follower)
+  refuse_if_unsafe(file, follower)
   io.save(path_of(file), text_of(lines))
 }
 
@@ -46,7 +46,7 @@ fn path_of(file: Setting) -> Path { "{file}" }
 fn text_of(lines: [LogLine]) -> Text { lines.map(line => "{line}\n").join("") }
 
 // Fails if a report at this path would break a rule.
-fn check(file: Setting, follower: Follower) {
+fn refuse_if_unsafe(file: Setting, follower: Follower) {
   claim if succeeds {
     last follow_links(file) returned place and last is_in_tree(place) returned false
   }

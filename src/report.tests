@@ -25,7 +25,7 @@ test "the report doesn't go where standard error or output does, unless that's a
 
 test "a folder that was listed in the tree is known by any other path" {
   var follower = Follower.start("out", Rules { epoch, quiet: 1s, is_release: each(true, false) })
-  follower.sweep()
+  follower.list_tree()
   io.rename(each("out/lib", "out"), "mounted")
   expect save("mounted/report", ["one"], follower) fails Refusal.in_tree
 }

@@ -54,7 +54,7 @@ pub fn run(
   ending = sockets.receive_signals([:int, :term, :hup], signals => {
     code = session.follow(command, signals)
 
-    // The echoes end before the first sweep, so that a signal during a long one counts.
+    // The echoes end before the first listing, so that a signal during a long one counts.
     while session.echoes_end is not none { session.step_before_last_wait(signals) }
 
     session.is_interrupted = false
@@ -115,7 +115,7 @@ fn Session.follow(edit self, command: [Text], signals: SignalQueue) -> u8 {
   }
 }
 
-// Goes on until a check of the whole tree finds nothing to do, a signal arrives or time is up.
+// Goes on until a listing of the whole tree finds nothing to do, a signal arrives or time is up.
 fn Session.settle(edit self, max_wait: Duration?, signals: SignalQueue) {
   claim if @follower.files.is_settled() and @follower.unreadable.is_empty() {
     follower.agrees_with_last_listing(@follower.files) and follower.has_listed_since_last_attempt()
@@ -123,7 +123,7 @@ fn Session.settle(edit self, max_wait: Duration?, signals: SignalQueue) {
 
   start = Clock.monotonic()
   @follower.retry_failures()
-  while not @follower.check() and not @should_give_up(start, max_wait) {
+  while not @follower.try_to_finish() and not @should_give_up(start, max_wait) {
     loop {
       @explain_long_wait(start)
       @step(signals)

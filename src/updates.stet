@@ -7,7 +7,7 @@ import ./ledger { Ledger }
 import ./tree { FileId }
 import ./waits { Wait }
 
-// Looks at each name that has changed. Returns whether it takes a new sweep to account for the
+// Looks at each name that has changed. Returns whether it takes a new listing to account for the
 // whole tree again.
 pub fn apply(edit files: Ledger, top: io.Folder, changes: [Change]) -> Bool {
   claim every name, wait in files.waiting {
@@ -20,7 +20,7 @@ pub fn apply(edit files: Ledger, top: io.Folder, changes: [Change]) -> Bool {
   files.note_reports(changes)
   with_folders = files.rules.is_release
   written = changed_files(changes, with_folders)
-  var written_ids = Set<FileId>(), needs_sweep = false
+  var written_ids = Set<FileId>(), needs_listing = false
   for name, was_written in written {
     invariant every other, wait in files.waiting {
       wait.writer is :unchecked
@@ -28,19 +28,19 @@ pub fn apply(edit files: Ledger, top: io.Folder, changes: [Change]) -> Bool {
           and (_rest.has(other) or written.get(other) != true))
     }
 
-    invariant needs_sweep or files.keeps_track_of(old files)
+    invariant needs_listing or files.keeps_track_of(old files)
 
     found = tree.look(top, name, with_folders) catch _ {
       files.record(name, :gone)
-      needs_sweep = true  // That finds it or reports it.
+      needs_listing = true  // That finds it or reports it.
       continue
     }
 
     if found is some(file) and not file.is_special() {
       is_old = files.old_files.is_unchanged(name, file)
 
-      // The last sweep may have found another file in its place.
-      if is_old and not files.is_skipped_as_unchanged(name) { needs_sweep = true }
+      // The last listing may have found another file in its place.
+      if is_old and not files.is_skipped_as_unchanged(name) { needs_listing = true }
       if was_written and not is_old {
         files.restart(name, file, Clock.monotonic())
         written_ids.add(file.id)
@@ -48,16 +48,16 @@ pub fn apply(edit files: Ledger, top: io.Folder, changes: [Change]) -> Bool {
         files.observe(name, file, Clock.monotonic())
       }
     } else if files.has_file(name) or (found is some(pipe) and files.has_turned_late(name, pipe)) {
-      // Any other pipe, or a file that came and went unseen, calls for no sweep. Otherwise a
+      // Any other pipe, or a file that came and went unseen, calls for no listing. Otherwise a
       // daemon's could prolong the run.
       files.record(name, :gone)
-      needs_sweep = true
+      needs_listing = true
     }
   }
 
   // The watch only reports the name that the writer used.
   files.restart_links(written_ids, Clock.monotonic())
-  needs_sweep
+  needs_listing
 }
 
 // The files that the changes name, and whether each was written. Any other change has to show in
