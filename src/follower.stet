@@ -32,7 +32,7 @@ pub type Follower {
   pub readonly unreadable: List<io.Error> = [],
   // The folders that it found.
   folders: Set<FileId> = Set(),
-  // No file has been tried or forgotten since the last listing.
+  // Nothing has put that listing out of date, as an attempt or a forgotten file does.
   pub readonly is_listing_current: Bool = false,
 }
   claim every method { @files.has_same_start(old @files) }
@@ -43,8 +43,16 @@ pub type Follower {
     }
   }
 
+// A reason why the last listing can't vouch for the whole tree.
+pub type Gap =
+  | unreadable(io.Error)        // It couldn't look at this.
+  | outdated(tree_label: Text)  // The tree changed meanwhile, in a way that calls for another.
+
+// What came of taking in some changes, if the tree was there.
+data Intake { top: io.Folder, has_missed_changes: Bool }
+
 // The tree needn't exist yet. Nothing fails after this, so that no trouble here can cut a build
-// short. What can't be clamped ends up in `files` or `unreadable`.
+// short. What can't be clamped ends up in `files` or `gaps`.
 pub fn Follower.start(path: Setting, rules: Rules) -> Follower {
   claim if succeeds { result.files.rules == rules }
 
@@ -103,24 +111,36 @@ pub fn Follower.advance(edit self, changes: [Change]) {
         and @files.keeps_track_of(old @files))
   }
 
-  top = @root.open() catch e { return @lose_tree(e) }
-  if updates.apply(edit @files, top, changes) { @is_listing_current = false }
-
-  if @mend_watch(top, changes) {
+  intake = @take_in(changes) else return
+  if intake.has_missed_changes {
     @list_tree()
   } else if @watcher.is_poll_due() {
     @list_tree()
     @watcher.schedule_poll()
   }
 
-  if @scheduler.try_batch(top, edit @files) { @is_listing_current = false }
+  if @scheduler.try_batch(intake.top, edit @files) { @is_listing_current = false }
 }
 
-// Looks at every file in the tree, and returns whether there's nothing more to do. If it can't be
-// sure, then a file is waiting or `unreadable` says so, until the next try.
+// Enters the changes in the ledger, and starts a new watch if one is needed. Returns none if the
+// tree can't be opened.
+fn Follower.take_in(edit self, changes: [Change]) -> Intake? {
+  top = @root.open() catch e {
+    @lose_tree(e)
+    return none
+  }
+
+  if updates.apply(edit @files, top, changes) { @is_listing_current = false }
+  has_missed_changes = @watcher.mend(@root.path, top, changes)
+  if has_missed_changes { @files.note_missed_changes() }
+  Intake { top, has_missed_changes }
+}
+
+// Lists the tree, and returns whether there's nothing more to do. If there is, then a file is
+// waiting or `gaps` has the reason.
 pub fn Follower.try_to_finish(edit self) -> Bool {
   claim if result { @files.is_settled() }
-  claim if @files.is_settled() and @unreadable.is_empty() { agrees_with_last_listing(@files) }
+  claim if @files.is_settled() and @gaps().is_empty() { agrees_with_last_listing(@files) }
 
   // It takes note of all the changes that it has waited for.
   claim after Follower.wait(_) returned batch {
@@ -128,27 +148,25 @@ pub fn Follower.try_to_finish(edit self) -> Bool {
   }
 
   // This comes first, so that older changes aren't taken for ones that spoil the listing.
-  _ = @catch_up([])
+  @catch_up([])
   @list_tree()
   if not @files.is_settled() { return false }
 
-  // A file may have changed after the listing had passed it.
-  if not @watcher.is_watching() {
-    @list_tree()
-  } else if not (@catch_up(@wait()) and @is_listing_current) {
-    if @files.is_settled() and @unreadable.is_empty() {
-      @unreadable = [@about_tree(io.error(@root.path, :changed))]
-    }
-
-    return false
-  }
-
-  @files.is_settled()
+  @confirm_listing()
+  @files.is_settled() and @is_listing_current
 }
 
-// Takes note of `first`, and of all the changes that are queued behind it. Returns false if some
-// may have been missed.
-fn Follower.catch_up(edit self, first: [Change]) -> Bool {
+// A file may have changed after the listing had passed it. The watch will say so, and without one,
+// a second listing stands in.
+fn Follower.confirm_listing(edit self) {
+  if not @watcher.is_watching() { return @list_tree() }
+  changes = @wait()
+  @catch_up(changes)
+}
+
+// Takes in `first`, and all the changes that are queued behind it. If some may have been missed,
+// the last listing is out of date.
+fn Follower.catch_up(edit self, first: [Change]) {
   // A wait is only kept if none of those changes ends it.
   claim every name, wait in @files.waiting {
     wait.writer is :unchecked
@@ -158,18 +176,15 @@ fn Follower.catch_up(edit self, first: [Change]) -> Bool {
         })
   }
 
-  claim if result and @is_listing_current {
+  claim if @is_listing_current {
     old @is_listing_current and @unreadable == old @unreadable and @files.keeps_track_of(old @files)
   }
 
   changes = first + @watcher.read_backlog()
-  top = @root.open() catch e {
-    @lose_tree(e)
-    return false
-  }
-
-  if updates.apply(edit @files, top, changes) { @is_listing_current = false }
-  not @mend_watch(top, changes) and not changes.any(change => change.kind is :unreadable)
+  has_seen_all = @take_in(changes) is some(intake)
+    and not intake.has_missed_changes
+    and not changes.any(change => change.kind is :unreadable)
+  if not has_seen_all { @is_listing_current = false }
 }
 
 // Looks at every file in the tree.
@@ -184,6 +199,15 @@ pub fn Follower.list_tree(edit self) {
   @unreadable = listing.unreadable
   @folders = listing.folders
   @is_listing_current = true
+}
+
+// A listing that's out of date only counts if nothing else shows that the work is unfinished.
+pub fn Follower.gaps(self) -> List<Gap> {
+  if @unreadable.is_empty() and @files.is_settled() and not @is_listing_current {
+    return [:outdated(@tree_label())]
+  }
+
+  @unreadable.map(failure => Gap.unreadable(failure))
 }
 
 // Whether the file or folder was last seen in the tree, under any name.
@@ -204,17 +228,15 @@ fn Follower.lose_tree(edit self, take failure: io.Error) {
   @scheduler = Scheduler.new()
 }
 
-// A release has a name for the tree's own folder. If there's no such folder, the path says more.
-fn Follower.about_tree(self, take failure: io.Error) -> io.Error {
-  is_about_folder = @files.rules.is_release and not tree.is_gone(failure)
-  if is_about_folder { io.Error { ..failure, path: tree.label(tree.top_name) } } else { failure }
+// What messages call the tree. Only a release has a name for its own folder.
+fn Follower.tree_label(self) -> Text {
+  if @files.rules.is_release { tree.label(tree.top_name) } else { @root.path.display() }
 }
 
-// Starts a new watch if one is needed. Returns whether any changes may have been missed.
-fn Follower.mend_watch(edit self, top: io.Folder, changes: [Change]) -> Bool {
-  has_missed_changes = @watcher.mend(@root.path, top, changes)
-  if has_missed_changes { @files.note_missed_changes() }
-  has_missed_changes
+// If there's no such folder, the path says more than a release's name for it.
+fn Follower.about_tree(self, take failure: io.Error) -> io.Error {
+  is_about_folder = @files.rules.is_release and not tree.is_gone(failure)
+  if is_about_folder { io.Error { ..failure, path: @tree_label() } } else { failure }
 }
 
 pub spec fn has_listed_since_last_attempt() -> Bool {

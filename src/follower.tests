@@ -496,3 +496,21 @@ test "an early pipe that turns late after a listing calls for one more, and only
 
   expect follower.verdict("pipe") == :failed(:late_special)
 }
+
+test "a release's last listing is out of date if a pipe turns late just after it" {
+  file_details.make_pipe("out/pipe", 0o600)
+  set_times("pipe", at(5, 5))
+  var follower = start_release()
+  follower.run_for(3s)
+
+  (is_finished, _) = tasks.all(
+    () => follower.try_to_finish(),
+    () => {
+      _ = tasks.sleep(20ms)
+      set_times("pipe", at(epoch + 1, 5))
+    },
+  )
+
+  expect not is_finished and follower.gaps() == [:outdated(".")] and follower.unreadable.is_empty()
+  expect follower.try_to_finish() and follower.gaps().is_empty()
+}

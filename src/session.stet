@@ -89,9 +89,10 @@ fn Session.sum_up(self, build_code: u8) -> Ending {
     }
   }
 
+  gaps = @follower.gaps()
   Ending {
-    lines: summary.lines(@follower.files, @follower.unreadable).map(line => "timeclamp: {line}"),
-    code: summary.exit_code(build_code, @follower.files, @follower.unreadable),
+    lines: summary.lines(@follower.files, gaps).map(line => "timeclamp: {line}"),
+    code: summary.exit_code(build_code, @follower.files, gaps),
   }
 }
 
@@ -117,7 +118,7 @@ fn Session.follow(edit self, command: [Text], signals: SignalQueue) -> u8 {
 
 // Goes on until a listing of the whole tree finds nothing to do, a signal arrives or time is up.
 fn Session.settle(edit self, max_wait: Duration?, signals: SignalQueue) {
-  claim if @follower.files.is_settled() and @follower.unreadable.is_empty() {
+  claim if @follower.files.is_settled() and @follower.gaps().is_empty() {
     follower.agrees_with_last_listing(@follower.files) and follower.has_listed_since_last_attempt()
   }
 

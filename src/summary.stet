@@ -1,6 +1,7 @@
 // What the tool says at the end of a run, and the code that it exits with.
 import io
 import ./clamp { Problem, Verdict }
+import ./follower { Gap }
 import ./ledger { Ledger }
 import ./tree
 import ./waits { Wait }
@@ -8,23 +9,22 @@ import ./waits { Wait }
 // The exit code for a failure of this tool's own, as in env and timeout.
 pub const own_failure: u8 = 125
 
-// `unreadable` has the parts of the tree that the last listing couldn't look at.
-pub fn exit_code(build_code: u8, files: Ledger, unreadable: [io.Error]) -> u8 {
+pub fn exit_code(build_code: u8, files: Ledger, gaps: [Gap]) -> u8 {
   claim if build_code != 0 { result == build_code }
   claim if build_code == 0 {
     (result == 0)
       == (files.waiting.is_empty()
-        and unreadable.is_empty()
+        and gaps.is_empty()
         and every _, done in files.done { done.verdict is not :failed(_) })
   }
 
   if build_code != 0 { return build_code }
   has_failed = files.done.any((_, done) => done.verdict is :failed(_))
-  if files.is_settled() and unreadable.is_empty() and not has_failed { 0 } else { own_failure }
+  if files.is_settled() and gaps.is_empty() and not has_failed { 0 } else { own_failure }
 }
 
 // A line for each file that may still have late times, and then the totals.
-pub fn lines(files: Ledger, unreadable: [io.Error]) -> List<LogLine> {
+pub fn lines(files: Ledger, gaps: [Gap]) -> List<LogLine> {
   var report = List<LogLine>()
   for name in files.waiting.keys().sorted() {
     report.push("still busy: {tree.label(name)}: {describe_wait(files.waiting[name])}")
@@ -38,9 +38,9 @@ pub fn lines(files: Ledger, unreadable: [io.Error]) -> List<LogLine> {
     report.push("failed: {tree.label(name)}: {describe_problem(problem)}")
   }
 
-  for failure in unreadable { report.push("failed: {failure}") }
+  for gap in gaps { report.push("failed: {describe_gap(gap)}") }
 
-  report.push(totals(files, failed: failures.size + unreadable.size))
+  report.push(totals(files, failed: failures.size + gaps.size))
   report
 }
 
@@ -81,5 +81,13 @@ fn describe_problem(problem: Problem) -> LogLine {
     :late_special => "it's late, and a pipe, a socket or a device is never clamped"
     :not_kept => "the disk didn't keep the new times"
     :refused(reason) => "{reason}"
+  }
+}
+
+fn describe_gap(gap: Gap) -> LogLine {
+  match gap {
+    :unreadable(failure) => "{failure}"
+    // This is worded and quoted as a failure of a file call is.
+    :outdated(tree_label) => "{io.Error { path: tree_label, reason: :changed }}"
   }
 }

@@ -20,11 +20,11 @@ fn ledger_of(verdicts: [Verdict]) -> Ledger {
   files
 }
 
-fn text(files: Ledger, unreadable: [io.Error]) -> Text {
-  lines(files, unreadable).map(line => "{line}").join("\n")
-}
+fn text(files: Ledger, gaps: [Gap]) -> Text { lines(files, gaps).map(line => "{line}").join("\n") }
 
-fn locked() -> io.Error { io.Error { path: "out/locked", reason: :denied } }
+fn locked() -> Gap {
+  :unreadable(io.Error { path: "out/locked", reason: :denied })
+}
 
 test "files that were clamped or skipped are only counted" {
   files =
@@ -54,5 +54,5 @@ test "anything that may still be late spoils a success, but doesn't hide the bui
   (build_code, expected) = each((u8(0), u8(125)), (u8(2), u8(2)))
   expect exit_code(build_code, busy, []) == expected
   expect exit_code(build_code, ledger_of([:clamped, :failed(:not_kept)]), []) == expected
-  expect exit_code(build_code, ledger_of([]), [locked()]) == expected
+  expect exit_code(build_code, ledger_of([]), [each(locked(), :outdated("out"))]) == expected
 }
