@@ -32,10 +32,14 @@ pub type Verdict =
 
 pub type Outcome = gone | waiting(Wait) | settled(Snapshot, Verdict)
 
-// An attempt never skips a file as unchanged, and only as special if it may.
+// An attempt never skips a file as unchanged, and only as special if it may. Nor does it give one a
+// wait that's for the other mode.
 pub spec fn Outcome.is_justified(self, rules: Rules) -> Bool {
-  if self is :settled(file, verdict) {
-    verdict is not :unchanged and (verdict is not :special or rules.may_skip_as_special(file))
+  match self {
+    :settled(file, verdict) =>
+      verdict is not :unchanged and (verdict is not :special or rules.may_skip_as_special(file))
+    :waiting(wait) => wait.suits(rules.is_release)
+    :gone => true
   }
 }
 
@@ -53,6 +57,8 @@ pub fn Rules.judge_special(self, file: Snapshot) -> Verdict {
 
 // Clamps the file at the relative path `name` if it may, and says what became of it.
 pub fn attempt(top: io.Folder, name: Str, wait: Wait, rules: Rules) -> Outcome {
+  proved require wait.suits(rules.is_release)
+
   claim result.is_justified(rules)
 
   // It only gets to a file from `top`, by a call that follows no link.
@@ -85,6 +91,8 @@ pub fn attempt(top: io.Folder, name: Str, wait: Wait, rules: Rules) -> Outcome {
 }
 
 fn attempt_in(folder: io.Folder, name: Str, wait: Wait, rules: Rules) -> Outcome {
+  proved require wait.suits(rules.is_release)
+
   // The looks, the check for writers and the clamp are all of one name in one folder.
   claim before tree.look(parent, target, _) { identical(parent, folder) and target == name }
   claim before io.Folder.is_open_for_writing(parent, target) {
@@ -127,7 +135,7 @@ fn attempt_in(folder: io.Folder, name: Str, wait: Wait, rules: Rules) -> Outcome
   // The whole quiet interval has passed since it was found closed, and it's still the same file,
   // with the same ctime.
   claim before file_details.set_metadata(_, _, _, _, _, _, _) {
-    wait.writer is :closed
+    wait.stage is :checked(:closed)
       and (last Clock.monotonic returned now and now - wait.since >= rules.quiet)
       and (last tree.look(_, name) returned some(file)
         and file.id == wait.file.id
@@ -137,7 +145,7 @@ fn attempt_in(folder: io.Folder, name: Str, wait: Wait, rules: Rules) -> Outcome
   // The check for writers can fail a build's open, so it too waits for the whole quiet interval.
   // A release, whose build is over, makes one check sooner.
   claim before io.Folder.is_open_for_writing(_, _) {
-    (rules.is_release and wait.is_first_sight)
+    (rules.is_release and wait.stage is :left_by_build)
       or ((last Clock.monotonic returned now and now - wait.since >= rules.quiet)
         and (last tree.look(_, name) returned some(file)
           and file.id == wait.file.id
@@ -154,7 +162,10 @@ fn attempt_in(folder: io.Folder, name: Str, wait: Wait, rules: Rules) -> Outcome
 
   // A file is only found closed on the system's word. Its new wait has what the look saw, and a
   // time from after both.
-  claim if succeeds and result is :waiting(next) and next != wait and next.writer is :closed {
+  claim if succeeds
+      and result is :waiting(next)
+      and next != wait
+      and next.stage is :checked(:closed) {
     (next.file.kind is :link | :folder
         or last io.Folder.is_open_for_writing(_, name) returned some(false))
       and (last tree.look(_, name) returned some(file) and file == next.file)
@@ -171,15 +182,17 @@ fn attempt_in(folder: io.Folder, name: Str, wait: Wait, rules: Rules) -> Outcome
   claim if succeeds { result.is_justified(rules) }
 
   // The clock is read before the look, so that the two looks span the whole interval.
-  if not wait.is_over(Clock.monotonic(), rules.quiet, rules.is_release) { return :waiting(wait) }
+  if not wait.is_over(Clock.monotonic(), rules.quiet) { return :waiting(wait) }
   file = tree.look(folder, name, with_folders: rules.is_release) else return :gone
-  if not file.is_unchanged_since(wait.file) { return wait_again(file) }
+  if not file.is_unchanged_since(wait.file) { return start_over(file) }
   if file.is_special() { return :settled(file, rules.judge_special(file)) }
   if rules.own_outputs.has(file.id) { return :settled(file, :failed(:own_output)) }
 
   writer = if file.kind is :link | :folder { Writer.closed } else { find_writer(folder, name) }
-  if writer is :open { return wait_again(file, writer) }
-  if wait.writer is not :closed and wait.writer != writer { return wait_again(file, writer) }
+  if not waits.has_settled(wait.stage, writer) {
+    return :waiting(Wait.checked(file, Clock.monotonic(), writer))
+  }
+
   if not file.is_late(rules.epoch) { return :settled(file, :already_early) }
   if writer is :unknown { return :settled(file, :failed(:writers_unknown)) }
 
@@ -196,7 +209,7 @@ fn attempt_in(folder: io.Folder, name: Str, wait: Wait, rules: Rules) -> Outcome
       and (file.kind is :folder or clamped.times.accessed == file.times.accessed) {
     :settled(clamped, :failed(:not_kept))
   } else {
-    wait_again(clamped)
+    start_over(clamped)
   }
 }
 
@@ -205,6 +218,4 @@ fn find_writer(folder: io.Folder, name: Str) -> Writer {
   if is_open { :open } else { :closed }
 }
 
-fn wait_again(file: Snapshot, writer: Writer = :unchecked) -> Outcome {
-  :waiting(Wait.checked(file, Clock.monotonic(), writer))
-}
+fn start_over(file: Snapshot) -> Outcome { :waiting(Wait.changed(file, Clock.monotonic())) }

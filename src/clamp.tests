@@ -51,12 +51,12 @@ test "a file is clamped only after its writer closes it, and a whole interval la
   writer = start_writing("a")
   open = wait_of(settle("a"))
   still_open = wait_of(attempt_after(1h, "a", open))
-  expect still_open.writer is :open and FileControl.set_times_in never called
+  expect still_open.stage is :checked(:open) and FileControl.set_times_in never called
 
   writer.sync()
   _ = take writer
   closed = wait_of(attempt_after(2s, "a", still_open))
-  expect closed.writer is :closed and FileControl.set_times_in never called
+  expect closed.stage is :checked(:closed) and FileControl.set_times_in never called
   expect attempt_after(2s, "a", closed) is :settled(_, :clamped)
   expect before FileControl.set_times_in(_, _, _, _) { last FileInfo.has_writer_in returned :no }
 }

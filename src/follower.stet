@@ -39,7 +39,7 @@ pub type Follower {
   // Only `advance` can give a file a wait that allows a clamp.
   claim every pub method except [advance] {
     every name, wait in @files.waiting {
-      wait.writer is :unchecked or (old @files).waiting.get(name) == wait
+      wait.is_unchecked() or (old @files).waiting.get(name) == wait
     }
   }
 
@@ -169,7 +169,7 @@ fn Follower.confirm_listing(edit self) {
 fn Follower.catch_up(edit self, first: [Change]) {
   // A wait is only kept if none of those changes ends it.
   claim every name, wait in @files.waiting {
-    wait.writer is :unchecked
+    wait.is_unchecked()
       or (updates.outlasts(old @files, first, name, wait)
         and every Watcher.read_backlog(_) returned backlog {
           updates.outlasts(old @files, backlog, name, wait)

@@ -54,13 +54,13 @@ pub type Ledger {
   claim every method { @has_same_start(old self) }
   // The run never waits for a pipe, a socket or a device.
   claim every _, wait in @waiting { wait.file.kind is :file | :link | :folder }
+  // Only a release has a file that's due for an early check for writers.
+  claim every _, wait in @waiting { wait.suits(@rules.is_release) }
   // No file is counted twice.
   claim every name, _ in @waiting { not @done.has(name) }
   // Only the outcome of an attempt can give a file a wait that allows a clamp.
   claim every method except [record] {
-    every name, wait in @waiting {
-      wait.writer is :unchecked or (old @waiting).get(name) == wait
-    }
+    every name, wait in @waiting { wait.is_unchecked() or (old @waiting).get(name) == wait }
   }
 
 // `existing` has the files that were there before the run.
@@ -100,11 +100,7 @@ pub fn Ledger.has_turned_late(self, name: Str, file: Snapshot) -> Bool {
 
 // The files that are ready for an attempt.
 pub fn Ledger.due(self, now: MonotonicTime) -> List<Text> {
-  @waiting.filter_map((name, wait) => if wait.is_over(now, @rules.quiet, @rules.is_release) {
-    name
-  } else {
-    none
-  })
+  @waiting.filter_map((name, wait) => if wait.is_over(now, @rules.quiet) { name } else { none })
 }
 
 // These three pass the watch's news on to `old_files`, which explains them.
@@ -120,16 +116,16 @@ pub fn Ledger.note_silence(edit self) { @old_files.note_silence() }
 pub fn Ledger.restart(edit self, name: Str, file: Snapshot, now: MonotonicTime) {
   claim file.is_special()
     or @old_files.is_unchanged(name, file)
-    or @waiting.get(name) == Wait.unchecked(file, now)
+    or @waiting.get(name) == Wait.changed(file, now)
 
-  @record(name, :waiting(Wait.unchecked(file, now)))
+  @record(name, :waiting(Wait.changed(file, now)))
 }
 
 // Starts the waits of these files again, under all of their names.
 pub fn Ledger.restart_links(edit self, ids: Set<FileId>, now: MonotonicTime) {
   if ids.is_empty() { return }
   for _, edit wait in @waiting {
-    if ids.has(wait.file.id) { wait = Wait.unchecked(wait.file, now) }
+    if ids.has(wait.file.id) { wait = Wait.changed(wait.file, now) }
   }
 }
 
@@ -137,14 +133,25 @@ pub fn Ledger.restart_links(edit self, ids: Set<FileId>, now: MonotonicTime) {
 pub fn Ledger.observe(edit self, name: Str, file: Snapshot, now: MonotonicTime) {
   claim @accounts_for(name, file)
 
-  if not @is_up_to_date(name, file) { @restart(name, file, now) }
+  if @compare(name, file) is not :same { @restart(name, file, now) }
 }
 
-fn Ledger.is_up_to_date(self, name: Str, file: Snapshot) -> Bool {
-  if @waiting.get(name) is some(wait) { return file.is_unchanged_since(wait.file) }
-  done = @done.get(name) else return false
-  if done.verdict is :unchanged { return @old_files.is_unchanged(name, file) }
-  done.covers(file, @rules.epoch)
+// How a look compares with what the ledger has for its name.
+type Sighting = first | same | different
+
+fn Ledger.compare(self, name: Str, file: Snapshot) -> Sighting {
+  is_same = if @waiting.get(name) is some(wait) {
+    file.is_unchanged_since(wait.file)
+  } else {
+    done = @done.get(name) else return :first
+    if done.verdict is :unchanged {
+      @old_files.is_unchanged(name, file)
+    } else {
+      done.covers(file, @rules.epoch)
+    }
+  }
+
+  if is_same { :same } else { :different }
 }
 
 // Observes a listing of the whole tree, and forgets the files that aren't in it.
@@ -156,10 +163,10 @@ pub fn Ledger.observe_all(edit self, files: Map<Text, Snapshot>, now: MonotonicT
   for name, file in files {
     invariant every other, its_file in files { _rest.has(other) or @accounts_for(other, its_file) }
 
-    if @rules.is_release and not @waiting.has(name) and not @done.has(name) {
-      @record(name, :waiting(Wait.unchecked(file, now, is_first_sight: true)))
-    } else {
-      @observe(name, file, now)
+    match @compare(name, file) {
+      :first => @record(name, :waiting(Wait.newly_listed(file, now, @rules.is_release)))
+      :different => @restart(name, file, now)
+      :same => {}
     }
   }
 }

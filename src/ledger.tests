@@ -41,7 +41,7 @@ test "a closed file is due after the quiet interval, however often it's seen mea
 test "a change starts the wait again, and so does a write that left no trace" {
   var ledger = with_a_waiting()
   ledger.observe("a", written(2), time(2))
-  expect ledger.waiting["a"] == Wait.unchecked(written(2), time(2))
+  expect ledger.waiting["a"] == Wait.changed(written(2), time(2))
   ledger.restart("a", written(2), time(3))
   expect ledger.due(time(4)).is_empty() and ledger.due(time(5)) == ["a"]
 }

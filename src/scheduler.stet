@@ -46,6 +46,6 @@ pub fn Scheduler.try_batch(edit self, top: io.Folder, edit files: Ledger) -> Boo
 
 // The wait allows no clamp, or else an attempt during this call has returned it.
 pub spec fn is_new(name: Str, wait: Wait) -> Bool {
-  wait.writer is :unchecked
+  wait.is_unchecked()
     or any clamp.attempt(_, tried, _, _) returned :waiting(next) { tried == name and next == wait }
 }

@@ -47,7 +47,8 @@ pub fn lines(files: Ledger, gaps: [Gap]) -> List<LogLine> {
 // Says what the tool is waiting for, by the example of an open file if there is one.
 pub fn holdup(files: Ledger) -> LogLine? {
   names = files.waiting.keys()
-  name = try (names.first_where(name => files.waiting[name].writer is :open) else names.first())
+  name =
+    try (names.first_where(name => files.waiting[name].stage is :checked(:open)) else names.first())
   reason = describe_wait(files.waiting[name])
   "waiting for {names.size} to settle, such as {tree.label(name)}: {reason}"
 }
@@ -67,7 +68,7 @@ fn count(files: Ledger, verdict: Verdict) -> Int {
 }
 
 fn describe_wait(wait: Wait) -> LogLine {
-  if wait.writer is :open {
+  if wait.stage is :checked(:open) {
     "it's open for writing"
   } else {
     "it hasn't been quiet for long enough"

@@ -50,7 +50,7 @@ test "each file that's busy or failed is named, with the reason" {
 
 test "anything that may still be late spoils a success, but doesn't hide the build's failure" {
   var busy = ledger_of([])
-  busy.record("a", waiting(:unchecked))
+  busy.record("a", :waiting(Wait.changed(file(0), MonotonicTime.distant_past())))
   (build_code, expected) = each((u8(0), u8(125)), (u8(2), u8(2)))
   expect exit_code(build_code, busy, []) == expected
   expect exit_code(build_code, ledger_of([:clamped, :failed(:not_kept)]), []) == expected

@@ -11,7 +11,7 @@ import ./waits { Wait }
 // whole tree again.
 pub fn apply(edit files: Ledger, top: io.Folder, changes: [Change]) -> Bool {
   claim every name, wait in files.waiting {
-    wait.writer is :unchecked or outlasts(old files, changes, name, wait)
+    wait.is_unchecked() or outlasts(old files, changes, name, wait)
   }
 
   claim result or files.keeps_track_of(old files)
@@ -23,7 +23,7 @@ pub fn apply(edit files: Ledger, top: io.Folder, changes: [Change]) -> Bool {
   var written_ids = Set<FileId>(), needs_listing = false
   for name, was_written in written {
     invariant every other, wait in files.waiting {
-      wait.writer is :unchecked
+      wait.is_unchecked()
         or ((old files).waiting.get(other) == wait
           and (_rest.has(other) or written.get(other) != true))
     }
