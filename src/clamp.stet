@@ -3,25 +3,21 @@
 import file_details
 import io
 import system { FsError }
+import ./descriptors { OwnFiles }
 import ./times { Epoch }
-import ./tree { FileId, Snapshot }
+import ./tree { Snapshot }
 import ./waits { Wait, Writer }
 
+// What the user asked for.
 pub data Rules {
   epoch: Epoch,
   quiet: Duration,
   // The whole tree is to be clamped, folders included, and only once the build has succeeded.
   is_release: Bool = false,
-  // The files that this process holds open for writing. A wait for one of them would never end.
-  own_outputs: List<FileId> = [],
-  // The one that the summary will go to.
-  own_log: FileId? = none,
-  // The one that standard output goes to.
-  own_stdout: FileId? = none,
 }
 
 // Why a settled file that needs a clamp didn't get one.
-pub type Problem = writers_unknown | own_output | late_special | not_kept | refused(FsError)
+pub type Problem = writers_unknown | own_file | late_special | not_kept | refused(FsError)
 
 pub type Verdict =
   | clamped
@@ -49,14 +45,20 @@ pub spec fn Rules.may_skip_as_special(self, file: Snapshot) -> Bool {
 
 // A pipe, a socket or a device is never touched, so it spoils a release if it's late, or if the
 // summary is going to make it late.
-pub fn Rules.judge_special(self, file: Snapshot) -> Verdict {
+pub fn Rules.judge_special(self, file: Snapshot, own_files: OwnFiles) -> Verdict {
   if not @is_release { return :special }
   if file.is_late(@epoch) { return :failed(:late_special) }
-  if file.id == @own_log { :failed(:own_output) } else { :special }
+  if file.id == own_files.stderr { :failed(:own_file) } else { :special }
 }
 
 // Clamps the file at the relative path `name` if it may, and says what became of it.
-pub fn attempt(top: io.Folder, name: Str, wait: Wait, rules: Rules) -> Outcome {
+pub fn attempt(
+  top: io.Folder,
+  name: Str,
+  wait: Wait,
+  rules: Rules,
+  own_files: OwnFiles,
+) -> Outcome {
   proved require wait.suits(rules.is_release)
 
   claim result.is_justified(rules)
@@ -72,25 +74,34 @@ pub fn attempt(top: io.Folder, name: Str, wait: Wait, rules: Rules) -> Outcome {
 
   // The tree's own folder has no parent in the tree, so it's clamped by its own handle.
   claim name == tree.top_name or io.Folder.with_parent called
-  claim before attempt_in(folder, base, _, _) {
+  claim before attempt_in(folder, base, _, _, _) {
     name != tree.top_name or (identical(folder, top) and base == name)
   }
 
-  // The wait and the rules are passed on as they came, and a new wait comes back as it was made.
-  claim before attempt_in(_, _, its_wait, its_rules) { its_wait == wait and its_rules == rules }
+  // The rest is passed on as it came, and a new wait comes back as it was made.
+  claim before attempt_in(_, _, its_wait, its_rules, its_own_files) {
+    its_wait == wait and its_rules == rules and its_own_files == own_files
+  }
+
   claim if result is :waiting(_) { last attempt_in returned outcome and outcome == result }
 
   {
-    if name == tree.top_name { return attempt_in(top, name, wait, rules) }
+    if name == tree.top_name { return attempt_in(top, name, wait, rules, own_files) }
 
     // One handle on the parent serves every step, so all of them are about the same folder.
-    top.with_parent(name, (folder, base) => attempt_in(folder, base, wait, rules))
+    top.with_parent(name, (folder, base) => attempt_in(folder, base, wait, rules, own_files))
   } catch e {
     if tree.is_gone(e) { :gone } else { :settled(wait.file, :failed(:refused(e.reason))) }
   }
 }
 
-fn attempt_in(folder: io.Folder, name: Str, wait: Wait, rules: Rules) -> Outcome {
+fn attempt_in(
+  folder: io.Folder,
+  name: Str,
+  wait: Wait,
+  rules: Rules,
+  own_files: OwnFiles,
+) -> Outcome {
   proved require wait.suits(rules.is_release)
 
   // The looks, the check for writers and the clamp are all of one name in one folder.
@@ -185,8 +196,8 @@ fn attempt_in(folder: io.Folder, name: Str, wait: Wait, rules: Rules) -> Outcome
   if not wait.is_over(Clock.monotonic(), rules.quiet) { return :waiting(wait) }
   file = tree.look(folder, name, with_folders: rules.is_release) else return :gone
   if not file.is_unchanged_since(wait.file) { return start_over(file) }
-  if file.is_special() { return :settled(file, rules.judge_special(file)) }
-  if rules.own_outputs.has(file.id) { return :settled(file, :failed(:own_output)) }
+  if file.is_special() { return :settled(file, rules.judge_special(file, own_files)) }
+  if own_files.writable.has(file.id) { return :settled(file, :failed(:own_file)) }
 
   writer = if file.kind is :link | :folder { Writer.closed } else { find_writer(folder, name) }
   if not waits.has_settled(wait.stage, writer) {

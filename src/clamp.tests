@@ -17,7 +17,7 @@ fn begin_wait(name: Str) -> Wait {
 
 fn attempt_after(time: Duration, name: Str, wait: Wait) -> Outcome {
   _ = tasks.sleep(time)
-  attempt(top(), name, wait, rules)
+  attempt(top(), name, wait, rules, OwnFiles {})
 }
 
 fn settle(name: Str) -> Outcome { attempt_after(2s, name, begin_wait(name)) }
@@ -120,7 +120,7 @@ fn settle_folder(name: Str) -> Outcome {
   folder = tree.look(top(), name, with_folders: true) else panic("the folder is missing")
   wait = Wait.checked(folder, Clock.monotonic(), :closed)
   _ = tasks.sleep(2s)
-  attempt(top(), name, wait, release)
+  attempt(top(), name, wait, release, OwnFiles {})
 }
 
 test "a late folder has each of its late times lowered" {

@@ -7,31 +7,30 @@ import ./tree { FileId }
 const standard_output = "1"
 const standard_error = "2"
 
-// The files that it holds open for writing, by any descriptor.
-pub fn outputs() -> List<FileId> {
-  claim never uses files except [io.list_names, output_at]
+// Each of these is open for writing.
+pub data OwnFiles {
+  // All of them, by any descriptor. A wait for one of these to be closed would never end.
+  writable: List<FileId> = [],
+  // The build shares this one.
+  stdout: FileId? = none,
+  // The summary will go to this one.
+  stderr: FileId? = none,
+}
+
+pub fn own_files() -> OwnFiles {
+  claim never uses files except [io.list_names, writable_at]
   claim before io.list_names(path) { path == folder() }
 
   numbers = io.list_names(folder()) catch _ { [] }
-  numbers.filter_map(number => output_at(number))
-}
-
-// The file that the summary goes to.
-pub fn log() -> FileId? {
-  claim never uses files except [output_at]
-
-  output_at(standard_error)
-}
-
-// The file that the build's output goes to.
-pub fn stdout() -> FileId? {
-  claim never uses files except [output_at]
-
-  output_at(standard_output)
+  OwnFiles {
+    writable: numbers.filter_map(number => writable_at(number)),
+    stdout: writable_at(standard_output),
+    stderr: writable_at(standard_error),
+  }
 }
 
 // Returns none if the descriptor is closed, or is only for reading.
-fn output_at(number: Str) -> FileId? {
+fn writable_at(number: Str) -> FileId? {
   // It only asks about that descriptor's entry.
   claim never uses files except [file_details.metadata, io.stat]
   claim before file_details.metadata(path, _) { path == entry_of(number) }
@@ -43,7 +42,7 @@ fn output_at(number: Str) -> FileId? {
   link = try (file_details.metadata(entry, follow: false) catch _ { none })
   if link.mode & 0o200 == 0 { return none }
   file = try (io.stat(entry) catch _ { none })
-  FileId { device: file.device, inode: file.inode }
+  tree.id_of(file)
 }
 
 fn folder() -> Path { "/proc/self/fd" }

@@ -9,6 +9,7 @@ import system { Setting }
 import tasks
 import unix { Change }
 import ./clamp { Rules }
+import ./descriptors { OwnFiles }
 import ./ledger { Ledger }
 import ./root { Root }
 import ./scheduler { Scheduler }
@@ -53,8 +54,10 @@ data Intake { top: io.Folder, has_missed_changes: Bool }
 
 // The tree needn't exist yet. Nothing fails after this, so that no trouble here can cut a build
 // short. What can't be clamped ends up in `files` or `gaps`.
-pub fn Follower.start(path: Setting, rules: Rules) -> Follower {
-  claim if succeeds { result.files.rules == rules }
+pub fn Follower.start(path: Setting, rules: Rules, own_files: OwnFiles) -> Follower {
+  claim if succeeds {
+    result.files.rules == rules and result.files.own_files == own_files
+  }
 
   // The files that count as old are those of a listing.
   claim if succeeds {
@@ -65,15 +68,17 @@ pub fn Follower.start(path: Setting, rules: Rules) -> Follower {
 
   root = Root.new(path)
   top = root.open() catch io.Error { reason: :missing, .. } {
-    return Follower { root, files: Ledger.new(rules, Map()) }
+    return Follower { root, files: Ledger.new(rules, own_files, Map()) }
   }
 
   // In a release no file counts as old. A listing or a watch would raise the folders' access times.
-  if rules.is_release { return Follower { root, files: Ledger.new(rules, Map()) } }
+  if rules.is_release {
+    return Follower { root, files: Ledger.new(rules, own_files, Map()) }
+  }
 
   // The watch begins before the listing, so that no file can change unseen between the two.
   watcher = Watcher.start(root.path, top)
-  Follower { root, watcher, files: Ledger.new(rules, tree.list(top).files) }
+  Follower { root, watcher, files: Ledger.new(rules, own_files, tree.list(top).files) }
 }
 
 // Waits briefly for changes, which the caller has to pass to `advance`. A cancel loses none.
@@ -93,7 +98,7 @@ pub fn Follower.wait(edit self) -> List<Change> {
 pub fn Follower.advance(edit self, changes: [Change]) {
   // A write, or a writer's close, ends the wait that the file had. So does a change to a folder's
   // entries. That wait is neither used for an attempt nor kept for a later one.
-  claim before clamp.attempt(_, name, wait, _) {
+  claim before clamp.attempt(_, name, wait, _, _) {
     scheduler.is_new(name, wait) or updates.outlasts(old @files, changes, name, wait)
   }
 

@@ -12,7 +12,9 @@ with Fs, Disk, Disks, FileInfo, FileControl = disk_with(["out/old", "secrets/key
   Log = FakeLog.new()
 
 // A file is first checked for writers after one quiet interval, and clamped after another.
-fn start() -> Follower { Follower.start("out", Rules { epoch, quiet: 2s }) }
+fn start() -> Follower {
+  Follower.start("out", Rules { epoch, quiet: 2s }, OwnFiles {})
+}
 
 fn Follower.run_for(edit self, time: Duration) {
   end = Clock.monotonic() + time
@@ -140,7 +142,7 @@ test "a file is left in peace until it's quiet, whichever of its names are used"
   is_release: Bool,
 ) {
   io.remove("out/old")
-  var follower = Follower.start("out", Rules { epoch, quiet: 2s, is_release })
+  var follower = Follower.start("out", Rules { epoch, quiet: 2s, is_release }, OwnFiles {})
   follower.run_for(0.1s)
   write("a")
   for name in ["b", "c"] { file_details.make_hard_link("out/a", "out/{name}") }
@@ -192,7 +194,7 @@ test "a tree that's removed and made again is still followed" {
 
 test "a tree is found again after the folder above it is replaced" {
   io.make_folders("work/out")
-  var follower = Follower.start("work/out", Rules { epoch, quiet: 2s })
+  var follower = Follower.start("work/out", Rules { epoch, quiet: 2s }, OwnFiles {})
   io.rename("work", "backup")
   io.make_folders("work/out")
   io.save("work/out/a", "text")
@@ -411,7 +413,7 @@ test "so do the files of a folder that's made, moved in or renamed" {
 fn start_release() -> Follower {
   top().make_folders("lib/sub")
   write("lib/a")
-  var follower = Follower.start("out", Rules { epoch, quiet: 2s, is_release: true })
+  var follower = Follower.start("out", Rules { epoch, quiet: 2s, is_release: true }, OwnFiles {})
   follower.list_tree()
   follower
 }

@@ -3,6 +3,7 @@
 import system { FileTime }
 import unix { Change }
 import ./clamp { Outcome, Rules, Verdict }
+import ./descriptors { OwnFiles }
 import ./old_files { OldFiles }
 import ./times { Epoch }
 import ./tree { FileId, Snapshot }
@@ -25,6 +26,7 @@ fn Done.covers(self, current: Snapshot, epoch: Epoch) -> Bool {
 // The keys are paths relative to the top of the tree.
 pub type Ledger {
   pub readonly rules: Rules,
+  pub readonly own_files: OwnFiles,
   pub readonly waiting: Map<Text, Wait> = Map(),
   pub readonly done: Map<Text, Done> = Map(),
   // The modification time that each clamp left. With it, a clamped file still counts as clamped
@@ -64,14 +66,14 @@ pub type Ledger {
   }
 
 // `existing` has the files that were there before the run.
-pub fn Ledger.new(rules: Rules, existing: Map<Text, Snapshot>) -> Ledger {
+pub fn Ledger.new(rules: Rules, own_files: OwnFiles, existing: Map<Text, Snapshot>) -> Ledger {
   proved require not rules.is_release or existing.is_empty()
 
-  old_files = OldFiles.new(existing, summary_file: rules.own_log)
+  old_files = OldFiles.new(existing, summary_file: own_files.stderr)
   var done = Map<Text, Done>()
   for name, file in old_files.unreported { done[name] = Done { file, verdict: :unchanged } }
 
-  Ledger { rules, done, old_files }
+  Ledger { rules, own_files, done, old_files }
 }
 
 pub fn Ledger.is_settled(self) -> Bool { @waiting.is_empty() }
@@ -95,7 +97,7 @@ pub fn Ledger.has_id(self, id: FileId) -> Bool {
 
 // Whether the name was skipped as special, but would fail now that it looks like `file`.
 pub fn Ledger.has_turned_late(self, name: Str, file: Snapshot) -> Bool {
-  @done.get(name)?.verdict == :special and @rules.judge_special(file) is :failed(_)
+  @done.get(name)?.verdict == :special and @rules.judge_special(file, @own_files) is :failed(_)
 }
 
 // The files that are ready for an attempt.
@@ -188,7 +190,7 @@ pub fn Ledger.record(edit self, name: Str, outcome: Outcome) {
     }
     :waiting(wait) if wait.file.is_special() => @done[name] = Done {
       file: wait.file,
-      verdict: @rules.judge_special(wait.file),
+      verdict: @rules.judge_special(wait.file, @own_files),
     }
     :waiting(wait) => @waiting[name] = wait
     :settled(file, verdict) => {
@@ -220,7 +222,9 @@ pub spec fn Ledger.had(self, name: Str, file: Snapshot) -> Bool {
 }
 
 pub spec fn Ledger.has_same_start(self, earlier: Ledger) -> Bool {
-  @rules == earlier.rules and identical(@old_files.at_start, earlier.old_files.at_start)
+  @rules == earlier.rules
+    and @own_files == earlier.own_files
+    and identical(@old_files.at_start, earlier.old_files.at_start)
 }
 
 // It accounts for every file that `earlier` did.

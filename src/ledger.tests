@@ -20,14 +20,14 @@ fn written(seconds: Int) -> Snapshot {
 fn clamped() -> Snapshot { Snapshot { ..written(9), times: at(epoch, epoch) } }
 
 fn with_a_clamped() -> Ledger {
-  var ledger = Ledger.new(rules, Map())
+  var ledger = Ledger.new(rules, OwnFiles {}, Map())
   ledger.record("a", :settled(clamped(), :clamped))
   ledger
 }
 
 // The file was found closed at one second.
 fn with_a_waiting() -> Ledger {
-  var ledger = Ledger.new(rules, Map())
+  var ledger = Ledger.new(rules, OwnFiles {}, Map())
   ledger.record("a", :waiting(Wait.checked(written(1), time(1), :closed)))
   ledger
 }
@@ -47,7 +47,7 @@ test "a change starts the wait again, and so does a write that left no trace" {
 }
 
 test "a file from before the run only waits once it changes" {
-  var ledger = Ledger.new(rules, Map.of_pairs([("a", written(1))]))
+  var ledger = Ledger.new(rules, OwnFiles {}, Map.of_pairs([("a", written(1))]))
   ledger.observe("a", Snapshot { ..written(1), times: at(epoch + 1, epoch + 7) }, time(7))
   expect ledger.is_settled() and ledger.done["a"].verdict == :unchanged
   ledger.observe("a", written(8), time(8))
@@ -85,7 +85,7 @@ test "a listing adds the files that are new, and drops those that are gone" {
 test "an early pipe that the summary will go to spoils a release" {
   pipe = Snapshot { ..clamped(), kind: :pipe }
   is_release = each(true, false)
-  var ledger = Ledger.new(Rules { ..rules, is_release, own_log: pipe.id }, Map())
+  var ledger = Ledger.new(Rules { ..rules, is_release }, OwnFiles { stderr: pipe.id }, Map())
   ledger.observe("log", pipe, time(1))
-  expect ledger.done["log"].verdict == if is_release { :failed(:own_output) } else { :special }
+  expect ledger.done["log"].verdict == if is_release { :failed(:own_file) } else { :special }
 }

@@ -137,21 +137,15 @@ fn main() -> u8 {
   options = cli.read<Options>("timeclamp") catch e { return cli.report(e) }
   command = choose_command(options.command.texts()) catch e { return cli.report(e) }
   epoch = choose_epoch(options.epoch) catch e { return cli.report(e) }
-  rules = Rules {
-    epoch,
-    quiet: options.quiet,
-    is_release: options.release,
-    own_outputs: descriptors.outputs(),
-    own_log: descriptors.log(),
-    own_stdout: descriptors.stdout(),
-  }
+  rules = Rules { epoch, quiet: options.quiet, is_release: options.release }
+  own_files = descriptors.own_files()
 
   // The follower starts before the build, or it would take the build's first files for old ones.
-  follower = Follower.start(options.tree.setting(), rules) catch e {
+  follower = Follower.start(options.tree.setting(), rules, own_files) catch e {
     return io.report(summary.own_failure, "timeclamp: {e}")
   }
 
-  session.run(follower, command, options.max_wait, options.report?.setting())
+  session.run(follower, command, options.max_wait, options.report?.setting(), own_files)
 }
 
 // The claims of `clamp.attempt_in` cover every change to the disk, apart from the build's own and
@@ -169,7 +163,7 @@ claim never uses files except [
 // Nothing is saved but the file that --report names, and only once the run has been summed up.
 claim never uses io.save except [report.save]
 
-claim before report.save(file, lines, _) {
+claim before report.save(file, lines, _, _) {
   last cli.read<Options> returned options
     and options.report is some(named)
     and file == named.setting()
@@ -209,9 +203,7 @@ claim never uses files except [
   Root.new,
   Root.open,
   exec.start,
-  descriptors.outputs,
-  descriptors.log,
-  descriptors.stdout,
+  descriptors.own_files,
   report.save,
   // The watch is on the tree's path, as the next claim says.
   file_watch.watch_tree,
@@ -252,10 +244,10 @@ claim before Root.new(path) {
 }
 
 // So is the list of the files that count as old.
-claim before Follower.start(_, _) { exec.start never called }
+claim before Follower.start(_, _, _) { exec.start never called }
 
 // Files are only clamped and listed below a folder that was found at one of those places.
-claim before clamp.attempt(top, _, _, _) { is_top(top) }
+claim before clamp.attempt(top, _, _, _, _) { is_top(top) }
 claim before tree.list(top, _) { is_top(top) }
 claim before Root.open(root) { last Root.new returned root }
 
@@ -265,7 +257,7 @@ spec fn is_top(folder: io.Folder) -> Bool {
 
 // Until a release's build has exited with 0, nothing is clamped. Nor is the tree listed or watched,
 // which would raise its folders' access times.
-claim before clamp.attempt(_, _, _, _) { is_past_any_release_build() }
+claim before clamp.attempt(_, _, _, _, _) { is_past_any_release_build() }
 claim before tree.list(_, _) { is_past_any_release_build() }
 claim before file_watch.watch_tree(_, _) { is_past_any_release_build() }
 
@@ -286,7 +278,7 @@ claim never uses Wait.checked except [clamp.attempt_in]
 claim never uses clamp.attempt except [Follower.advance]
 
 // Each attempt goes by the mode, the quiet interval and the epoch that the user asked for.
-claim before clamp.attempt(_, _, _, rules) {
+claim before clamp.attempt(_, _, _, rules, _) {
   last cli.read<Options> returned options
     and rules.is_release == options.release
     and rules.quiet == options.quiet

@@ -2,16 +2,17 @@
 // nothing could put right what it changed in the tree.
 import file_details
 import io
-import system { Setting, Stat }
+import system { Setting }
+import ./descriptors { OwnFiles }
 import ./follower { Follower }
-import ./tree { FileId }
+import ./tree
 
 pub table Refusal | reason: LogLine {
   in_tree         | "it's in the tree, which it would leave late"
   behind_link     | "its path has a link that's in the tree"
   is_stream       | "it leads through /proc, and an open stream can't be replaced"
-  is_log          | "standard error goes there"
-  is_output       | "standard output goes there"
+  is_stderr       | "standard error goes there"
+  is_stdout       | "standard output goes there"
 }
 
 Refusal is Shown {
@@ -22,7 +23,7 @@ Refusal is Shown {
 const max_links = 40
 
 // The file gets all of the lines or none. This never waits for a pipe's reader.
-pub fn save(file: Setting, lines: [LogLine], follower: Follower) {
+pub fn save(file: Setting, lines: [LogLine], follower: Follower, own_files: OwnFiles) {
   claim if succeeds { has_saved(file, lines) }
 
   // It writes once, to a path that it hasn't refused, and otherwise only looks.
@@ -30,7 +31,7 @@ pub fn save(file: Setting, lines: [LogLine], follower: Follower) {
   claim before io.save(path, _, _) { path == path_of(file) and refuse_if_unsafe(file) returned _ }
   claim never uses files except [files.read, io.save]
 
-  refuse_if_unsafe(file, follower)
+  refuse_if_unsafe(file, follower, own_files)
   io.save(path_of(file), text_of(lines))
 }
 
@@ -46,7 +47,7 @@ fn path_of(file: Setting) -> Path { "{file}" }
 fn text_of(lines: [LogLine]) -> Text { lines.map(line => "{line}\n").join("") }
 
 // Fails if a report at this path would break a rule.
-fn refuse_if_unsafe(file: Setting, follower: Follower) {
+fn refuse_if_unsafe(file: Setting, follower: Follower, own_files: OwnFiles) {
   claim if succeeds {
     last follow_links(file) returned place and last is_in_tree(place) returned false
   }
@@ -56,8 +57,8 @@ fn refuse_if_unsafe(file: Setting, follower: Follower) {
 
   // A device, such as /dev/null or a terminal, keeps nothing that could be lost.
   if io.stat(path_of(file)) is some(existing) and existing.kind is not :char_device {
-    if id_of(existing) == follower.files.rules.own_log { fail Refusal.is_log }
-    if id_of(existing) == follower.files.rules.own_stdout { fail Refusal.is_output }
+    if tree.id_of(existing) == own_files.stderr { fail Refusal.is_stderr }
+    if tree.id_of(existing) == own_files.stdout { fail Refusal.is_stdout }
   }
 }
 
@@ -129,7 +130,5 @@ fn is_below(place: Setting, top: Path) -> Bool {
 fn is_shared_with_tree(place: Setting, follower: Follower) -> Bool {
   io.stat_no_follow("{place}") is some(found)
     and found.kind is not :file
-    and follower.has_seen(id_of(found))
+    and follower.has_seen(tree.id_of(found))
 }
-
-fn id_of(file: Stat) -> FileId { FileId { device: file.device, inode: file.inode } }

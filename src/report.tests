@@ -9,23 +9,26 @@ with Fs, Disk, Disks, FileInfo, FileControl = disk_with(["out/lib/a", "log"]),
   Watch = FakeWatch.new(),
   Log = FakeLog.new()
 
-fn logging_to(path: Path, is_error: Bool) -> Follower {
-  log = io.stat(path) else panic("the log is missing")
-  var rules = Rules { epoch, quiet: 1s }
-  if is_error { rules.own_log = id_of(log) } else { rules.own_stdout = id_of(log) }
-  Follower.start("out", rules)
+fn follow(is_release: Bool = false) -> Follower {
+  Follower.start("out", Rules { epoch, quiet: 1s, is_release }, OwnFiles {})
+}
+
+fn writing_to(path: Path, is_stderr: Bool) -> OwnFiles {
+  id = tree.id_of(io.stat(path) else panic("the file is missing"))
+  if is_stderr { OwnFiles { stderr: id } } else { OwnFiles { stdout: id } }
 }
 
 test "the report doesn't go where standard error or output does, unless that's a device" {
-  expect save("log", ["one"], logging_to("log", is_error: true)) fails Refusal.is_log
-  expect save("log", ["one"], logging_to("log", is_error: false)) fails Refusal.is_output
+  follower = follow()
+  expect save("log", ["one"], follower, writing_to("log", is_stderr: true)) fails Refusal.is_stderr
+  expect save("log", ["one"], follower, writing_to("log", is_stderr: false)) fails Refusal.is_stdout
   expect io.read_text("log") == "log"
-  save("/dev/null", ["one"], logging_to("/dev/null", each(true, false)))
+  save("/dev/null", ["one"], follower, writing_to("/dev/null", each(true, false)))
 }
 
 test "a folder that was listed in the tree is known by any other path" {
-  var follower = Follower.start("out", Rules { epoch, quiet: 1s, is_release: each(true, false) })
+  var follower = follow(is_release: each(true, false))
   follower.list_tree()
   io.rename(each("out/lib", "out"), "mounted")
-  expect save("mounted/report", ["one"], follower) fails Refusal.in_tree
+  expect save("mounted/report", ["one"], follower, OwnFiles {}) fails Refusal.in_tree
 }

@@ -18,7 +18,7 @@ pub fn Scheduler.has_next_batch(self) -> Bool { not @due.is_empty() }
 
 // Records the outcome of each attempt in `files`, and returns whether there was any.
 pub fn Scheduler.try_batch(edit self, top: io.Folder, edit files: Ledger) -> Bool {
-  claim before clamp.attempt(_, name, wait, _) {
+  claim before clamp.attempt(_, name, wait, _, _) {
     is_new(name, wait) or (old files).waiting.get(name) == wait
   }
 
@@ -37,7 +37,7 @@ pub fn Scheduler.try_batch(edit self, top: io.Folder, edit files: Ledger) -> Boo
     }
 
     wait = files.waiting.get(name) else continue  // It has been removed since it fell due.
-    files.record(name, clamp.attempt(top, name, wait, files.rules))
+    files.record(name, clamp.attempt(top, name, wait, files.rules, files.own_files))
     has_tried = true
   }
 
@@ -46,6 +46,7 @@ pub fn Scheduler.try_batch(edit self, top: io.Folder, edit files: Ledger) -> Boo
 
 // The wait allows no clamp, or else an attempt during this call has returned it.
 pub spec fn is_new(name: Str, wait: Wait) -> Bool {
-  wait.is_unchecked()
-    or any clamp.attempt(_, tried, _, _) returned :waiting(next) { tried == name and next == wait }
+  wait.is_unchecked() or any clamp.attempt(_, tried, _, _, _) returned :waiting(next) {
+    tried == name and next == wait
+  }
 }

@@ -6,6 +6,7 @@ import system { Setting }
 import tasks
 import unix { SignalKind }
 import ./build { Build }
+import ./descriptors { OwnFiles }
 import ./follower { Follower }
 import ./ledger { Ledger }
 import ./report
@@ -39,6 +40,7 @@ pub fn run(
   command: [Text],
   max_wait: Duration?,
   report_file: Setting?,
+  own_files: OwnFiles,
 ) -> u8 {
   claim if result == 0 { is_last_listing_clean(follower.files) }
   claim if result == 0 and follower.files.rules.is_release {
@@ -61,7 +63,7 @@ pub fn run(
     if session.has_last_wait(code) { session.settle(max_wait, signals) }
 
     // The report is written while signals are still caught, so that an echo can't cut it short.
-    session.end(code, report_file)
+    session.end(code, report_file, own_files)
   })
 
   for line in ending.lines { Log.line(line) }
@@ -69,10 +71,10 @@ pub fn run(
   ending.code
 }
 
-fn Session.end(self, build_code: u8, report_file: Setting?) -> Ending {
+fn Session.end(self, build_code: u8, report_file: Setting?, own_files: OwnFiles) -> Ending {
   var ending = @sum_up(build_code)
   if report_file is some(file) {
-    report.save(file, ending.lines, @follower) catch e {
+    report.save(file, ending.lines, @follower, own_files) catch e {
       ending.lines.push("timeclamp: can't write the report: {e}")
       if ending.code == 0 { ending.code = summary.own_failure }
     }

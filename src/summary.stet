@@ -78,7 +78,7 @@ fn describe_wait(wait: Wait) -> LogLine {
 fn describe_problem(problem: Problem) -> LogLine {
   match problem {
     :writers_unknown => "the system can't tell whether it's open for writing"
-    :own_output => "this tool's own output goes there, so it stays open"
+    :own_file => "this tool's own output goes there, so it stays open"
     :late_special => "it's late, and a pipe, a socket or a device is never clamped"
     :not_kept => "the disk didn't keep the new times"
     :refused(reason) => "{reason}"

@@ -1,5 +1,6 @@
 import system { FileTime }
 import ./clamp { Outcome, Rules }
+import ./descriptors { OwnFiles }
 import ./helpers { at, epoch }
 import ./tree { FileId, Snapshot }
 import ./waits { Writer }
@@ -14,7 +15,7 @@ fn waiting(writer: Writer) -> Outcome {
 }
 
 fn ledger_of(verdicts: [Verdict]) -> Ledger {
-  var files = Ledger.new(Rules { epoch, quiet: 1s }, Map())
+  var files = Ledger.new(Rules { epoch, quiet: 1s }, OwnFiles {}, Map())
   for index, verdict in verdicts { files.record("f{index}", :settled(file(index), verdict)) }
 
   files

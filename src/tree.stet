@@ -2,7 +2,7 @@
 import file_details
 import file_trees
 import io
-import system { FileKind, FileTime }
+import system { FileKind, FileTime, Stat }
 import unix
 import ./times { Epoch, Times }
 
@@ -21,7 +21,10 @@ pub fn parent(name: Str) -> Text {
 
 expect parent("a") == top_name and parent("a/b/c") == "a/b"
 
+// What a file is, whatever its name.
 pub data FileId { device: Int, inode: Int }
+
+pub fn id_of(file: Stat) -> FileId { FileId { device: file.device, inode: file.inode } }
 
 // What one look at a file or a folder saw. The kernel sets `changed` (the ctime) at every change,
 // and no program can put it back, so it shows a change that the watch missed.
