@@ -87,15 +87,15 @@ fn main() -> u8 {
   // The next claims leave out a command line that's refused. Nothing is started then.
   claim cli.report never called or (Follower.start never called and exec.start never called)
 
-  // If there's a command, a success means that it was seen to exit with 0.
+  // Rule 8. If there's a command, a success means that it was seen to exit with 0.
   claim if result == 0 {
     cli.report called
       or (last choose_command returned command and command.is_empty())
       or has_build_succeeded()
   }
 
-  // A success follows a listing of the whole tree, which came after the build's end and the last
-  // attempt. Each file in it was early, or special, or as it was before the build started.
+  // Rule 4. A success follows a listing of the whole tree, which came after the build's end and the
+  // last attempt. Each file in it was early, or special, or as it was before the build started.
   claim if result == 0 and cli.report never called {
     (after clamp.attempt returned _ { tree.list returned _ })
       and (after Children<()>.next returned some(_) { tree.list returned _ })
@@ -106,19 +106,21 @@ fn main() -> u8 {
       }
   }
 
-  // In a release, that listing had the folders too, and nothing in it was late.
+  // Rule 5. In a release, that listing had the folders too, and nothing in it was late.
   claim if result == 0 and cli.report never called {
     last cli.read<Options> returned options
       and last choose_epoch returned epoch
       and (not options.release or session.is_last_listing_early(epoch))
   }
 
-  // With --report, a success means that FILE was given the closing lines, and nothing else.
+  // Rule 12. With --report, a success means that FILE was given the closing lines, and nothing
+  // else.
   claim if result == 0 and cli.report never called {
     last cli.read<Options> returned options
       and (options.report is not some(file) or session.has_reported(file.setting()))
   }
 
+  // Rule 11.
   claim io.save.calls.size <= 1
 
   // The code that's worked out at the end is the one that's returned, except that a report which
@@ -127,7 +129,7 @@ fn main() -> u8 {
     result == if code == 0 and report.save failed _ { summary.own_failure } else { code }
   }
 
-  // If the build fails, its status is the tool's.
+  // Rule 8. If the build fails, its status is the tool's.
   claim every Children<()>.next(_) returned event {
     if event is some(:exited(_, ended)) and ended.status is not :exited(0) {
       build.is_code_of(ended.status, result)
@@ -148,28 +150,97 @@ fn main() -> u8 {
   session.run(follower, command, options.max_wait, options.report?.setting(), own_files)
 }
 
-// The claims of `clamp.attempt_in` cover every change to the disk, apart from the build's own and
-// the report.
+// The rest of this file has the claims about the whole program, under the numbers of the rules in
+// NOTES.md. Each heading also says where its rules' other claims are.
+
+// ## Rules 1 to 3: times are only lowered, and only once a file is quiet and closed
+// `clamp.attempt_in` claims that of one attempt, and `Follower.advance` claims that a write ends a
+// wait. These leave no way around either.
+
+// Nothing else changes the disk, apart from the build and the report (rule 11). The claims of
+// `Root.open` say that it only opens the tree.
 claim never uses files except [files.read, Root.open, clamp.attempt_in, exec.start, io.save]
 
-claim never uses files except [
-  files.read,
-  io.Folder.open_to_edit,
-  clamp.attempt,
-  exec.start,
-  io.save,
-]
+// Every attempt comes by this one route, so the claims along it cover them all.
+claim never uses clamp.attempt_in except [clamp.attempt]
+claim never uses clamp.attempt except [Follower.advance]
 
-// Nothing is saved but the file that --report names, and only once the run has been summed up.
-claim never uses io.save except [report.save]
+// Only an attempt can say that a file was found closed.
+claim never uses Wait.checked except [clamp.attempt_in]
 
-claim before report.save(file, lines, _, _) {
+// Each attempt goes by the mode, the quiet interval and the epoch that the user asked for.
+claim before clamp.attempt(_, _, _, rules, _) {
   last cli.read<Options> returned options
-    and options.report is some(named)
-    and file == named.setting()
-    and last session.Session.sum_up returned ending
-    and lines == ending.lines
+    and rules.is_release == options.release
+    and rules.quiet == options.quiet
+    and last choose_epoch(options.epoch) returned epoch
+    and rules.epoch == epoch
 }
+
+// ## Rules 4 and 5: a success leaves nothing late
+// `main` claims that above, by way of `session.run` and `Follower.try_to_finish`.
+
+// The files that count as old, and so may stay late, are listed before the build starts.
+claim before Follower.start(_, _, _) { exec.start never called }
+
+// ## Rule 6: no link is followed out of the tree
+// `Root.open` claims that it finds the tree at one of its places, and `clamp.attempt` and
+// `tree.list` claim that they go on from there by calls that follow no link.
+
+// The tree's places are worked out once, from the path on the command line, before the build
+// starts.
+claim before Root.new(path) {
+  Root.new never called
+    and exec.start never called
+    and last cli.read<Options> returned options
+    and path == options.tree.setting()
+}
+
+// Files are only clamped and listed below a folder that was found at one of those places.
+claim before clamp.attempt(top, _, _, _, _) { is_top(top) }
+claim before tree.list(top, _) { is_top(top) }
+claim before Root.open(root) { last Root.new returned root }
+
+spec fn is_top(folder: io.Folder) -> Bool {
+  any Root.open(_) returned top { identical(top, folder) }
+}
+
+// ## Rules 7 and 8: a release waits for its build, and a failed build's status is the tool's
+// `main` claims the status above.
+
+// Until a release's build has exited with 0, nothing is clamped. Nor is the tree listed or watched,
+// which would raise its folders' access times.
+claim before clamp.attempt(_, _, _, _, _) { is_past_any_release_build() }
+claim before tree.list(_, _) { is_past_any_release_build() }
+claim before file_watch.watch_tree(_, _) { is_past_any_release_build() }
+
+spec fn is_past_any_release_build() -> Bool {
+  last cli.read<Options> returned options
+    and last choose_command returned command
+    and (not options.release or command.is_empty() or has_build_succeeded())
+}
+
+spec fn has_build_succeeded() -> Bool {
+  last Children<()>.next returned some(:exited(_, ended)) and ended.status is :exited(0)
+}
+
+// ## Rule 9: the build gets its own words
+// `choose_command` claims which those are.
+
+// The build is all that follows TREE on the command line, less one -- straight after it.
+claim before choose_command(words) {
+  last cli.read<Options> returned options and words == options.command.texts()
+}
+
+claim before build.Build.start(program, arguments) {
+  last choose_command returned command
+    and command.size > 0
+    and program == command[0]
+    and arguments == command[1..]
+}
+
+// ## Rule 10: it reads no file, and looks at little outside the tree
+// The first list limits which calls it makes, and the second limits where it makes them.
 
 // The limits let it read anything, but it only asks about names, and never reads a file's contents.
 claim never uses files except [
@@ -222,66 +293,17 @@ claim before file_watch.watch_tree(path, _) {
   last Root.new returned root and path == root.path and Root.open returned _
 }
 
-// The build is all that follows TREE on the command line, less one -- straight after it.
-claim before choose_command(words) {
-  last cli.read<Options> returned options and words == options.command.texts()
-}
+// ## Rules 11 and 12: the report is all that it writes
+// `report.save` claims that FILE was found to be outside the tree, and `main` claims above that
+// there's one save at most, which a success has to include.
 
-claim before build.Build.start(program, arguments) {
-  last choose_command returned command
-    and command.size > 0
-    and program == command[0]
-    and arguments == command[1..]
-}
+// Nothing is saved but the file that --report names, and only once the run has been summed up.
+claim never uses io.save except [report.save]
 
-// The tree's places are worked out once, from the path on the command line, before the build
-// starts.
-claim before Root.new(path) {
-  Root.new never called
-    and exec.start never called
-    and last cli.read<Options> returned options
-    and path == options.tree.setting()
-}
-
-// So is the list of the files that count as old.
-claim before Follower.start(_, _, _) { exec.start never called }
-
-// Files are only clamped and listed below a folder that was found at one of those places.
-claim before clamp.attempt(top, _, _, _, _) { is_top(top) }
-claim before tree.list(top, _) { is_top(top) }
-claim before Root.open(root) { last Root.new returned root }
-
-spec fn is_top(folder: io.Folder) -> Bool {
-  any Root.open(_) returned top { identical(top, folder) }
-}
-
-// Until a release's build has exited with 0, nothing is clamped. Nor is the tree listed or watched,
-// which would raise its folders' access times.
-claim before clamp.attempt(_, _, _, _, _) { is_past_any_release_build() }
-claim before tree.list(_, _) { is_past_any_release_build() }
-claim before file_watch.watch_tree(_, _) { is_past_any_release_build() }
-
-spec fn is_past_any_release_build() -> Bool {
+claim before report.save(file, lines, _, _) {
   last cli.read<Options> returned options
-    and last choose_command returned command
-    and (not options.release or command.is_empty() or has_build_succeeded())
-}
-
-spec fn has_build_succeeded() -> Bool {
-  last Children<()>.next returned some(:exited(_, ended)) and ended.status is :exited(0)
-}
-
-// The claims of `clamp.attempt_in` cover every wait that says a file was found closed.
-claim never uses Wait.checked except [clamp.attempt_in]
-
-// Those of `Follower.advance` cover every wait that an attempt is given.
-claim never uses clamp.attempt except [Follower.advance]
-
-// Each attempt goes by the mode, the quiet interval and the epoch that the user asked for.
-claim before clamp.attempt(_, _, _, rules, _) {
-  last cli.read<Options> returned options
-    and rules.is_release == options.release
-    and rules.quiet == options.quiet
-    and last choose_epoch(options.epoch) returned epoch
-    and rules.epoch == epoch
+    and options.report is some(named)
+    and file == named.setting()
+    and last session.Session.sum_up returned ending
+    and lines == ending.lines
 }
