@@ -130,6 +130,14 @@ pub fn Follower.advance(edit self, changes: [Change]) {
 // Enters the changes in the ledger, and starts a new watch if one is needed. Returns none if the
 // tree can't be opened.
 fn Follower.take_in(edit self, changes: [Change]) -> Intake? {
+  claim every name, wait in @files.waiting {
+    wait.is_unchecked() or updates.outlasts(old @files, changes, name, wait)
+  }
+
+  claim if result is not none and @is_listing_current {
+    old @is_listing_current and @unreadable == old @unreadable and @files.keeps_track_of(old @files)
+  }
+
   top = @root.open() catch e {
     @lose_tree(e)
     return none
@@ -164,6 +172,13 @@ pub fn Follower.try_to_finish(edit self) -> Bool {
 // A file may have changed after the listing had passed it. The watch will say so, and without one,
 // a second listing stands in.
 fn Follower.confirm_listing(edit self) {
+  claim if @is_listing_current and @unreadable.is_empty() {
+    agrees_with_last_listing(@files)
+      or ((old @unreadable).is_empty()
+        and tree.list never called
+        and @files.keeps_track_of(old @files))
+  }
+
   if not @watcher.is_watching() { return @list_tree() }
   changes = @wait()
   @catch_up(changes)
@@ -225,6 +240,8 @@ pub fn Follower.retry_failures(edit self) {
 }
 
 fn Follower.lose_tree(edit self, take failure: io.Error) {
+  claim @files.waiting.is_empty() and not @unreadable.is_empty()
+
   @watcher = Watcher.detached()
   @files.observe_all(Map(), Clock.monotonic())
   @unreadable = [@about_tree(failure)]

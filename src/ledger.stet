@@ -159,6 +159,7 @@ fn Ledger.compare(self, name: Str, file: Snapshot) -> Sighting {
 // Observes a listing of the whole tree, and forgets the files that aren't in it.
 pub fn Ledger.observe_all(edit self, files: Map<Text, Snapshot>, now: MonotonicTime) {
   claim every name, file in files { @accounts_for(name, file) }
+  claim every name, _ in @waiting { files.has(name) }
 
   @waiting.retain((name, _) => files.has(name))
   @done.retain((name, _) => files.has(name))
