@@ -1,4 +1,4 @@
-// These are the cases that main.tests can't set up, since the fake disk has no /proc or bind
+// These are the cases that runs/report.tests can't set up, since the fake disk has no /proc or bind
 // mounts.
 import system { Disks, FakeLog }
 import unix { FakeWatch }
