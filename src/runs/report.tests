@@ -109,7 +109,7 @@ test "a report says that the tree is gone, whatever is in its place" {
   expect code == 125 and has_logged("1 failed") and contents_of("report") == as_printed(Log.lines)
 }
 
-test "a release writes no report in its tree, however that's spelled" {
+test "no report is written in the tree, however that's spelled" {
   top().make_folders("lib")
   make_links([("alias", "out/lib"), ("dangling", "alias/../new"), ("secrets/up", "/here/out/old")])
   file = each(
@@ -123,13 +123,37 @@ test "a release writes no report in its tree, however that's spelled" {
     "secrets/up",
   )
   (target, expected) = each(("all", u8(125)), ("broken", u8(3)))
+  mode = each("", "--release")
   before = listing()
-  expect run("--release --report {file} out make {target}") == expected
+  expect run("{mode} --report {file} out make {target}") == expected
   expect Log.lines.last() == "{cant_write}it's in the tree, which it would leave late"
   expect contents_of("out/old") == "out/old" and listing().size == before.size
+
+  // The tree is as it would be without the report.
+  is_released = mode == "--release" and target == "all"
   for name, now in listing() {
-    expect if expected == 3 { now.is_unchanged_since(before[name]) } else { not now.is_late(epoch) }
+    expect if is_released { not now.is_late(epoch) } else { now.is_unchanged_since(before[name]) }
   }
+}
+
+test "no report replaces a file in the tree, whether it's new, old, early, clamped or busy" {
+  write("early")
+  set_times("early", at(5, 5))
+  name = each("new", "old", "early", "clamped", "busy")
+  code = run_beside("{each("", "--release")} --max-wait 2s --report out/{name} out make", () => {
+    write("clamped")
+    _writer = if name == "busy" { start_writing("busy") } else { none }
+    pause(1m)
+  })
+
+  expect code == 125 and has_logged("{cant_write}it's in the tree")
+  expect contents_of("out/{name}") == match name {
+    "new" => none
+    "old" => some("out/old")
+    else => some("more")
+  }
+
+  expect times_of("out/early") == at(5, 5) and is_clamped("out/clamped")
 }
 
 test "a path that only passes through the tree, or looks like it, is outside it" {
@@ -170,29 +194,10 @@ test "a loop of links is no place for a report" {
   expect run("--release --report a out") == 125 and has_logged(cant_write)
 }
 
-test "without --release, no report is written in the tree either" {
-  write("early")
-  set_times("early", at(5, 5))
-  name = each("new", "old", "early", "clamped", "busy")
-  code = run_beside("--max-wait 2s --report out/{name} out make", () => {
-    write("clamped")
-    _writer = if name == "busy" { start_writing("busy") } else { none }
-    pause(1m)
-  })
-
-  expect code == 125 and has_logged("{cant_write}it's in the tree")
-  expect contents_of("out/{name}") == match name {
-    "new" => none
-    "old" => some("out/old")
-    else => some("more")
-  }
-
-  expect times_of("out/early") == at(5, 5) and is_clamped("out/clamped")
-}
-
 test "a pipe that's hard-linked into the tree counts as in it" {
   file_details.make_pipe("out/pipe", 0o600)
   set_times("pipe", at(5, 5))
   file_details.make_hard_link("out/pipe", "twin")
-  expect run("--release --report twin out") == 125 and has_logged("{cant_write}it's in the tree")
+  expect run(each("--release --report twin out", "--report twin out make")) == 125
+  expect has_logged("{cant_write}it's in the tree")
 }
