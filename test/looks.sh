@@ -1,10 +1,11 @@
 #!/bin/sh
-# Checks that the built program, $PROGRAM, reads no file and lists no folder outside the tree. Either
+# Checks that the built program reads no file and lists no folder outside the tree. Either
 # would raise an access time that's this old, unless the disk is mounted with noatime.
-set -eu
+. "$(dirname "$0")/common.sh"
+options='--epoch 1000000000 --quiet 50ms'
 
 for mode in "" --release "--report work/beside/link" "--release --report work/beside/link"; do
-  cd "$(mktemp -d ./case.XXXXXX)"
+  start_afresh
   mkdir -p work/out work/beside
   for file in work/out/old work/beside/file work/input; do echo text > $file; done
   ln -s ../beside work/out/folder_link
@@ -16,10 +17,9 @@ for mode in "" --release "--report work/beside/link" "--release --report work/be
   names=". work work/beside work/beside/file work/input work/out/old work/last_report"
   touch -d @5 $names
 
-  timeout 120 "$PROGRAM" $mode --epoch 1000000000 --quiet 50ms work/out -- \
+  expect_exit 0 $mode work/out -- \
     sh -c 'cd work/out; echo text > new; touch -d @5 new; ln -s .. above; sleep 0.3' < work/input
   for name in $names work/out/new; do
-    [ "$(stat -c %X $name)" = 5 ] || { echo "$name was read, with '$mode'"; exit 1; }
+    [ "$(stat -c %X $name)" = 5 ] || fail "$name was read, with '$mode'"
   done
-  cd ..
 done
