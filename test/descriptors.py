@@ -2,11 +2,12 @@
 """Runs the built program with a file in the tree open on each of its descriptors."""
 import itertools
 import os
+import shlex
 import subprocess
 import tempfile
-from concurrent.futures import ThreadPoolExecutor
 
-EPOCH = 1_000_000_000
+from common import EPOCH, check_each, tool_command
+
 OLD = EPOCH + 5
 DESCRIPTORS = [0, 1, 2, 3, 9]
 
@@ -19,8 +20,8 @@ def check(descriptor, redirection, does_build_write):
     os.utime(path, (OLD, OLD))
 
     build = "echo text >> out/held" if does_build_write else "true"
-    line = f"""exec "$PROGRAM" --epoch {EPOCH} --quiet 10ms out -- sh -c '{build}'"""
-    line += f" {descriptor}{redirection} out/held"
+    command = tool_command("out", "--", "sh", "-c", build, quiet="10ms")
+    line = f"exec {shlex.join(command)} {descriptor}{redirection} out/held"
     run = subprocess.run(["sh", "-c", line], cwd=top, capture_output=True, text=True, timeout=60)
 
     # A file that anyone wrote to is clamped, unless the tool has it open for writing. Then it fails.
@@ -36,5 +37,4 @@ def check(descriptor, redirection, does_build_write):
 
 
 cases = itertools.product(DESCRIPTORS, [">>", "<>", "<"], [False, True])
-with ThreadPoolExecutor(4) as pool:
-    list(pool.map(lambda case: check(*case), cases))
+check_each(check, cases)

@@ -7,7 +7,8 @@ import subprocess
 import sys
 import time
 
-EPOCH = 1_000_000_000
+from common import EPOCH, run_tool
+
 WRITERS = 4
 FILES_EACH = 12_500  # Together they overflow the kernel's usual queue of 16,384 events.
 
@@ -46,9 +47,8 @@ def build():
 
 
 def check():
-    options = ["--epoch", str(EPOCH), "--quiet", "200ms", "--max-wait", "5m"]
-    command = [os.environ["PROGRAM"], *options, "out", "--", sys.executable, __file__, "build"]
-    run = subprocess.run(command, capture_output=True, text=True)
+    command = [sys.executable, __file__, "build"]
+    run = run_tool("--max-wait", "5m", "out", "--", *command, quiet="200ms", timeout=None)
     assert run.returncode == 0, run.stderr
 
     stats = [os.stat(f"{folder}/{name}") for folder, _, names in os.walk("out") for name in names]
@@ -60,8 +60,7 @@ def check():
 def check_release():
     """An earlier epoch makes every file late again. A quiet interval for each level would time out."""
     os.makedirs("out/" + "d/" * DEPTH)
-    options = ["--release", "--epoch", str(EPOCH - 1), "--quiet", "1s", "--max-wait", "2m"]
-    run = subprocess.run([os.environ["PROGRAM"], *options, "out"], capture_output=True, text=True)
+    run = run_tool("--release", "--max-wait", "2m", "out", quiet="1s", epoch=EPOCH - 1, timeout=None)
     assert run.returncode == 0, run.stderr
 
     walk = list(os.walk("out"))
@@ -77,8 +76,7 @@ def check_report():
     for index in range(PIPES):
         os.makedirs(f"pipes/{index // 100}", exist_ok=True)
         os.mkfifo(f"pipes/{index // 100}/{index}")
-    options = ["--release", "--epoch", str(EPOCH), "--quiet", "200ms", "--report", "report"]
-    run = subprocess.run([os.environ["PROGRAM"], *options, "pipes"], capture_output=True)
+    run = run_tool("--release", "--report", "report", "pipes", quiet="200ms", text=False)
     assert run.returncode == 125 and run.stderr.count(b"\n") == PIPES + 1, run.stderr[-500:]
     with open("report", "rb") as report:
         assert report.read() == run.stderr

@@ -8,7 +8,8 @@ import sys
 import time
 from pathlib import Path
 
-EPOCH = 1_000_000_000
+from common import EPOCH, tool_command
+
 FILE = Path("out/a")
 # The report of a file's clamp has the tool look at it again. So most builds write this one instead.
 OUTPUT = Path("out/b")
@@ -59,7 +60,7 @@ def run(options, outputs, *interruptions):
     for _ in range(10):
         FILE.touch()
         os.utime(FILE, (5, 5))
-        command = [os.environ["PROGRAM"], "--epoch", str(EPOCH), "--quiet", "50ms", *options, "out"]
+        command = tool_command(*options, "out", quiet="50ms")
         build = ["sh", "-c", '[ $# = 0 ] || touch "$@"; echo', "sh", *outputs]
         tool = subprocess.Popen([*command, "--", *build], stdout=subprocess.PIPE, stderr=subprocess.PIPE)
         try:

@@ -2,11 +2,10 @@
 """Runs the built program from each folder around the tree, while a build removes each of them."""
 import itertools
 import os
-import subprocess
 import tempfile
-from concurrent.futures import ThreadPoolExecutor
 
-EPOCH = 1_000_000_000
+from common import EPOCH, check_each, run_tool
+
 LEVELS = ["work", "work/out", "work/out/lib"]
 TREE = "work/out"
 FILE = "work/out/lib/a"
@@ -28,11 +27,7 @@ def check(working_folder, is_absolute, removed, is_made_again):
     build = f'cd "$0"; rm -r {removed}'
     if is_made_again:
         build += f"; mkdir -p {LEVELS[-1]}; touch {FILE}"
-    options = ["--epoch", str(EPOCH), "--quiet", "10ms"]
-    command = [os.environ["PROGRAM"], *options, path, "--", "sh", "-ec", build, top]
-    run = subprocess.run(
-        command, cwd=f"{top}/{working_folder}", capture_output=True, text=True, timeout=120
-    )
+    run = run_tool(path, "--", "sh", "-ec", build, top, quiet="10ms", cwd=f"{top}/{working_folder}")
 
     # It's a success just if the path still leads to the tree, and then the new file is clamped. A
     # path that begins with .. is fixed at the start, so it doesn't need the working folder.
@@ -45,5 +40,4 @@ def check(working_folder, is_absolute, removed, is_made_again):
 
 
 cases = itertools.product([".", *LEVELS], [False, True], LEVELS, [False, True])
-with ThreadPoolExecutor(4) as pool:
-    list(pool.map(lambda case: check(*case), cases))
+check_each(check, cases)

@@ -2,12 +2,11 @@
 """Aims the built program's report at every short path in and around the tree."""
 import itertools
 import os
-import subprocess
 import tempfile
-from concurrent.futures import ThreadPoolExecutor
 from pathlib import Path
 
-EPOCH = 1_000_000_000
+from common import EPOCH, check_each, run_tool
+
 NAMES = ["missing", "file", "link", ".."]
 # The build makes the links, since the runtime reads any that are on the path at the start.
 BUILD = "ln -s ../away out/link; ln -s out/link link; touch -h -d @5 out/link; touch -d @5 out; exit $0"
@@ -29,9 +28,8 @@ def check(path, options, build_code):
         (work / name).write_text("old")
         os.utime(work / name, (EPOCH + 5, EPOCH + 5))
 
-    options = [*options, "--epoch", str(EPOCH), "--quiet", "1ms", "--report", path]
-    command = [os.environ["PROGRAM"], *options, "out", "sh", "-c", BUILD, str(build_code)]
-    run = subprocess.run(command, cwd=work, capture_output=True, text=True, timeout=120)
+    options = [*options, "--report", path]
+    run = run_tool(*options, "out", "sh", "-c", BUILD, str(build_code), quiet="1ms", cwd=work)
     case = f"{options}, with exit {build_code}: {run.stderr}"
 
     # Whatever became of the report, the tree is as it would be without one.
@@ -53,9 +51,8 @@ paths = [
     for count in [1, 2, 3]
     for names in itertools.product(NAMES, repeat=count)
 ] + ["out", "out/", "out/."]
-cases = itertools.product(paths, [([], 0), (["--release"], 0), (["--release"], 3)])
-with ThreadPoolExecutor(8) as pool:
-    written = list(pool.map(lambda case: check(case[0], *case[1]), cases))
+runs = [([], 0), (["--release"], 0), (["--release"], 3)]
+written = check_each(check, [(path, *run) for path in paths for run in runs], threads=8)
 
 # Those with no link, no missing folder and no file for a folder, and that end outside the tree.
 outside = ["missing", "file"] + [up + name for up in ["../", "../../", "out/../", "out/../../"] for name in NAMES[:3]]

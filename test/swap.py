@@ -1,11 +1,11 @@
 #!/usr/bin/env python3
 """Runs the built program while a build keeps swapping a folder for a link out of the tree."""
 import os
-import subprocess
 import sys
 import time
 
-EPOCH = 1_000_000_000
+from common import EPOCH, run_tool
+
 FILE = "work/out/lib/a"
 
 
@@ -28,9 +28,7 @@ def check(folder):
         open(path, "w").close()
     before = os.stat(f"outside/{FILE}")
 
-    options = ["--epoch", str(EPOCH), "--quiet", "1ms", "--max-wait", "1m"]
-    command = [os.environ["PROGRAM"], *options, "work/out", "--", sys.executable, __file__, folder]
-    run = subprocess.run(command, capture_output=True, text=True)
+    run = run_tool("--max-wait", "1m", "work/out", "--", sys.executable, __file__, folder, quiet="1ms")
     assert os.stat(f"outside/{FILE}").st_ctime_ns == before.st_ctime_ns, f"{folder} was followed"
     assert run.returncode == 0 and os.stat(FILE).st_mtime == EPOCH, run.stderr
 
