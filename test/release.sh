@@ -36,6 +36,15 @@ expect_run 127 '' 'nothing was clamped' --release out -- ./nonesuch
 expect_run 143 '' 'nothing was clamped' --release out -- sh -c 'kill -TERM $PPID; exec sleep 100'
 [ "$(stat -c '%x %y %z' out out/lib)" = "$before" ] || fail "a failed build's tree was touched"
 
+# A build that can't start and a wrong command line clamp nothing. A -- by itself is no command.
+start_afresh
+mkdir out/lib
+echo x > out/lib/a
+expect_run 127 '' 'nothing was clamped' --release out ./nonesuch
+(options='--epoch 1000000000 --quiet 0s'; expect_run 2 '' --quiet --release out echo ran)
+expect_run 0 '' '3 clamped, 0 skipped (0 already early, 0 unchanged, 0 special), 0 still busy, 0 failed' \
+  --release --report /dev/null out --
+
 # A late pipe fails, and an early one is skipped.
 start_afresh
 expect_run 125 '' '1 clamped, 2 skipped (1 already early, 0 unchanged, 1 special), 0 still busy, 1 failed' \

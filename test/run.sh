@@ -71,6 +71,28 @@ expect_late outside/file
 expect_late outside
 expect_message '5 clamped, 2 skipped (1 already early, 0 unchanged, 1 special)'
 
+# A file that's reopened after its clamp stays late while it's open, and is then clamped again. Each
+# of these builds prints what the run before it left.
+start_afresh
+echo old > out/old
+expect_run 7 'late while open' \
+  '1 clamped, 1 skipped (0 already early, 1 unchanged, 0 special), 0 still busy, 0 failed' \
+  out -- sh -c 'echo one > out/a; until [ $(stat -c %Y out/a) = 1000000000 ]; do sleep .05; done
+  exec 3>> out/a; echo two >&3; sleep 1
+  test $(stat -c %Y out/a) -gt 1000000000 && echo late while open; exit 7'
+
+# Each time is lowered by itself, even by one nanosecond, and a hard link counts as a name.
+expect_run 0 '1000000000 1000000000' \
+  '4 clamped, 3 skipped (1 already early, 2 unchanged, 0 special), 0 still busy, 0 failed' \
+  out -- sh -c "cd out; stat -c '%Y %X' a; touch -m -d @5 m; touch -a -d @5 r
+  touch -d @1000000000.000000001 n; touch -d @1000000000 e; ln m twin"
+
+# A build that's killed still has its files clamped.
+expect_run 137 'm 5.000000000 1000000000.000000000\nr 1000000000.000000000 5.000000000
+n 1000000000.000000000 1000000000.000000000\ne 1000000000.000000000 1000000000.000000000' \
+  '1 clamped, 7 skipped (0 already early, 7 unchanged, 0 special), 0 still busy, 0 failed' \
+  out -- sh -c 'cd out; stat -c "%n %.9Y %.9X" m r n e; touch last; kill -KILL $$'
+
 # After its clamp, one file is read and one is written through a name outside. No watch sees those.
 start_afresh
 build 0 out 'echo text > out/read; echo > out/linked; ln out/linked alias
@@ -141,6 +163,16 @@ build 125 p/out 'rm -r p; ln -s other p; sleep 0.3'
 build 125 "$PWD/missing/out" 'ln -s other missing; sleep 0.3'
 expect_late other/secret
 expect_late other/out/secret
+
+# A write behind such a link isn't clamped. The next run finds the link there, and so follows it.
+start_afresh
+mkdir outside
+echo old > out/old
+echo f > outside/f
+expect_run 125 '' '0 clamped, 0 skipped (0 already early, 0 unchanged, 0 special), 0 still busy, 1 failed' \
+  out -- sh -c 'rm -r out; ln -s outside out; echo more >> outside/f; sleep 1'
+expect_run 0 late '1 clamped, 1 skipped (0 already early, 1 unchanged, 0 special), 0 still busy, 0 failed' \
+  out -- sh -c 'test $(stat -c %Y outside/f) -gt 1000000000 && echo late; touch out/g'
 
 # A link that was there at the start is the user's choice, and the working folder may move.
 start_afresh
