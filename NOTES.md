@@ -56,8 +56,8 @@ accepted those.
 - Without `--release` or a command, changes count once the watch is set up, which takes a moment on a
   large tree.
 
-### The summary
-- It counts the names that are in the tree at the end, each once. Folders only count in a release, or
+### The closing lines
+- The totals count the names that are in the tree at the end, each once. Folders only count in a release, or
   if they can't be read.
 - In a release, the tree's own folder is called `.`. A tree that's missing, refused at the start or
   can't be watched is named by its path.
@@ -65,8 +65,8 @@ accepted those.
   - A late file, if the system can't tell whether it has a writer. That's so on a network disk, and
     unless the tool is root, for another user's file or an unreadable one. The file isn't touched.
   - A new or changed file that the tool was given open for writing, by any descriptor.
-  - The file that standard error goes to, since the summary changes it. In a release, that goes for a
-    pipe, a socket or a device too (rule 5).
+  - The file that standard error goes to, if it's in the tree, since the summary changes it. In a
+    release, that goes for a pipe, a socket or a device too (rule 5).
   - A folder that can't be read at the end, and a tree that's missing then.
   - The tree, if the last wait is cut short with nothing still busy, but the tree changed during the
     last listing in a way that calls for another (rule 4).
@@ -84,8 +84,7 @@ accepted those.
 ### The build
 - It gets the tool's streams, descriptors and variables, except those that begin with `STET_`.
   `--epoch` doesn't set `SOURCE_DATE_EPOCH` for it.
-- A `--` with nothing after it is no command. After that one `--`, any word can name the program, even
-  another `--`.
+- After the `--` that follows TREE, any word can name the program, even another `--`.
 - A script with no `#!` line isn't run, though a shell would run it. The exit code is 126.
 - A build that's stopped for using the terminal while the tool isn't, as from a process group of its
   own, is killed. The tool says so, and exits with 125.

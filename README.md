@@ -1,13 +1,20 @@
 # timeclamp
-Lowers the modification and access times in a build's output tree to the release epoch, on Linux, so
-that two clean builds make the same archive. It waits until each file is quiet and no process has it
-open for writing, and clamps it again if it's rewritten.
+Two builds of the same source rarely make the same archive, because each file carries the time at which
+it was written. timeclamp is a Linux command that removes that difference. You give it a fixed release
+time, the *epoch*, and your build's output folder, the *tree*. It finds the modification and access times
+there that are *late*, which means after the epoch, and lowers them to the epoch. That's called
+*clamping*. An earlier time is left as it is.
 
-Build it with `stet release -o out/timeclamp`, and put that folder on your PATH.
+A file is only clamped once it has *settled*: no program has it open for writing, and it has gone
+unchanged for the *quiet interval*, which is one second by default. A file that's rewritten after its
+clamp is clamped again.
+
+To build the tool, run `stet release -o out/timeclamp`, and put the folder `out` on your PATH.
 
 ## Making a release
-Use `--release`. It runs the build and then, if that exits with 0, clamps every file, link and folder
-in the tree, old or new, and the tree's own folder.
+Run your build through `timeclamp --release`. If the build exits with 0, the tool clamps every file, link
+and folder in the tree, old or new, and the tree's own folder. You can try this in an empty folder. The
+tree is `dist`, and the build is all that follows `--`.
 
     $ timeclamp --release --epoch 1700000000 dist -- sh -c 'mkdir -p dist && date > dist/stamp'
     timeclamp: 2 clamped, 0 skipped (0 already early, 0 unchanged, 0 special), 0 still busy, 0 failed
@@ -17,43 +24,64 @@ in the tree, old or new, and the tree's own folder.
 
 **This changes everything late in the tree for good,** including any sources that you keep there.
 
-With no command, it finishes a tree that's already there:
+If you give no command, the tool finishes a tree that's already there. The epoch can also come from the
+variable `SOURCE_DATE_EPOCH`.
 
     $ SOURCE_DATE_EPOCH=1700000000 timeclamp --release dist
+    timeclamp: 0 clamped, 2 skipped (2 already early, 0 unchanged, 0 special), 0 still busy, 0 failed
 
-Exit code 0 means that nothing in the tree has a modification time after the epoch, and that no file
-or link has a late access time. A folder's access time can be late, since listing the folder raises it.
-A pipe, a socket or a device is never touched, so one with a late modification time fails the run.
+Exit code 0 means that nothing in the tree has a late modification time, and that no file or link has a
+late access time. A folder's access time can still be late, since reading the folder raises it. A pipe, a
+socket or a device is never touched, so one with a late modification time fails the release.
 
-A build that fails is left as it is, so that `make` can resume it. In place of the summary, the tool
-prints `timeclamp: the build failed, so nothing was clamped`.
+If the build fails, is killed or can't start, the tree is left as it is, so that `make` can resume. In
+place of its summary, the tool then prints `timeclamp: the build failed, so nothing was clamped`.
 
 ## Clamping as files are written
-Without `--release`, it watches the tree and clamps each new or changed file as soon as that settles.
-That takes two quiet intervals, one before it's checked for writers and one after. It leaves folders
-and unchanged files alone. With no command, it watches until Ctrl-C, SIGTERM or SIGHUP.
+Without `--release`, the tool clamps each new or changed file while the build runs, about two quiet
+intervals after the file's last change. It leaves folders and unchanged files alone, so exit code 0
+doesn't mean that the whole tree is early. If you give no command, it runs until Ctrl-C, SIGTERM or SIGHUP.
 
-    $ timeclamp --epoch 1700000000 dist -- make
+    timeclamp --epoch 1700000000 dist -- make
 
-That can mislead `make` and `tar`, as [Known limits](#known-limits) explains.
+This can mislead `make` and `tar`, as [Known limits](#known-limits) explains, so prefer `--release`.
 
-## Keeping the verdict
-In either mode, `--report FILE` saves the closing lines, which standard error still gets too. Those are
-the "still busy" and "failed" lines and the totals, or the line that says that a release's build failed.
+## How a run ends
+Once the build is over, the tool waits for every file to settle. This is the *last wait*, and only a
+signal or `--max-wait` cuts it short. In CI, set `--max-wait` to several quiet intervals or more.
 
-    $ timeclamp --release --epoch 1700000000 --report verdict.txt dist -- make
+The tool then prints its *closing lines* on standard error. They name each file that's still busy or has
+failed, and end with the totals.
+
+| Total | What it counts |
+|-|-|
+| clamped | The tool lowered its times. |
+| already early | It had no late time. |
+| unchanged | It was there before the run, and nothing changed it. A release counts none of these. |
+| special | It's a pipe, a socket or a device. |
+| still busy | It hadn't settled when the last wait was cut short. |
+| failed | It couldn't be looked at or clamped. |
+
+The exit code is the build's status, as a shell reports it. If that's 0 but anything is still busy or has
+failed, the code is 125. A wrong command line exits with 2.
+
+## Saving a report
+In either mode, `--report FILE` also saves the closing lines to FILE. For a release whose build failed,
+that's the one line which says so.
+
+    timeclamp --release --epoch 1700000000 --report verdict.txt dist -- make
 
 FILE is only created or replaced at the end, so the build can read the last report, or make FILE's
 folder. The tool makes no folder. A run with no closing lines leaves FILE as it was.
 
-**FILE has to be outside the tree,** in both modes. Also refused are a path through a link in the tree,
-a pipe, a stream such as /dev/stdout, and the file that standard output or standard error goes to.
-/dev/null and a terminal are fine. A file that's refused is left alone.
+**FILE has to be outside the tree.** The tool also refuses a path through a link in the tree, a pipe, a
+stream such as /dev/stdout, and the file that standard output or standard error goes to. It leaves a
+refused file alone. /dev/null and a terminal are fine.
 
 If the report isn't written, the tool prints `timeclamp: can't write the report: ` and the reason, and
 exits with 125 in place of 0. What was clamped stays clamped.
 
-## Options and exit codes
+## Options
     timeclamp [OPTIONS] TREE [--] [COMMAND...]
 
 Options go before TREE. All that follows it, less one `--` straight after it, is the build, word for
@@ -65,91 +93,90 @@ begins with `-` straight after TREE is a wrong command line.
 | `--release` | Clamp the whole tree, and only once the build has succeeded | Off |
 | `--epoch SECONDS` | The release time, in seconds since 1970 | `$SOURCE_DATE_EPOCH` |
 | `--quiet DURATION` | How long a file or a folder has to go unchanged | `1s` |
-| `--max-wait DURATION` | How long to wait at the end for files to settle | No limit |
+| `--max-wait DURATION` | How long the last wait may take | No limit |
 | `--report FILE` | Where to save the closing lines too | No report |
 
-At the end it waits for every file to settle, and prints its summary on standard error. A signal
-ends that wait early. In CI, set `--max-wait` to several quiet intervals or more.
-
-It exits with the build's status, as a shell reports it. If that's 0 but a file is still busy or
-couldn't be clamped, it names the file and exits with 125. A wrong command line exits with 2.
+## How it follows the tree
+The rest of this page uses four more terms.
+- The *watch* is how Linux tells the tool of changes in the tree as they happen, by inotify.
+- A *listing* is a look at every name in the tree. The watch misses some changes, so the tool lists the
+  tree before it ends.
+- The *check for writers* asks Linux whether any program has a file open for writing.
+- A file's *ctime* is a time that Linux moves at every change to it, and that no program can set.
 
 ## What's proved
-The proofs take the answers of the system and of Stet's library as true. What they say of exit code 0
-leaves out `--help`, which runs nothing and writes no report.
+Stet's compiler proves these rules for every run, taking the answers of Linux and of Stet's library as
+true. What they say of exit code 0 leaves out `--help`, which runs nothing and writes no report. Some have
+gaps that no proof can see, which are under [Known limits](#known-limits).
 
-**The times.** Apart from the report, a clamp is the tool's only way to change the disk, and it only
-sets times. It lowers each time that it has just found late to the epoch, and keeps an early one. A file
-with no late time isn't clamped. A folder is only clamped with `--release`, and only if its modification
-time is late. A pipe, a socket or a device never is. Every clamp uses the epoch and the quiet interval
-that you gave.
-
-**The build goes first.** With `--release` and a command, nothing is clamped, and the tree isn't listed
-or watched, until the build has been seen to exit with 0. The command is all that follows TREE, less one
-`--` straight after it.
+**Times are only lowered.** Apart from the report, a clamp is the tool's only way to change the disk, and
+it only sets times. It lowers each time that it has just found late to the epoch, and keeps an early one.
+A file with no late time isn't clamped. A folder is only clamped with `--release`, and only if its
+modification time is late. A pipe, a socket or a device never is. Every clamp uses the epoch and the quiet
+interval that you gave.
 
 **A clamp waits until the file or folder has settled.**
-- It has the same inode and ctime as it had at least the quiet interval earlier.
-- The system said then that it had no writer, and has just said so again. A symbolic link or a folder
-  needs no such check.
-- The interval starts again when the tool learns from its watch that the file was written, or closed by
-  a writer. That it also starts again for the file's other hard links is only tested.
+- It's the same file, with the same ctime, as at least one quiet interval earlier.
+- Linux said then that it had no writer, and has just said so again. A symbolic link or a folder needs no
+  such check.
+- The interval starts again when the tool learns from the watch that the file was written, or closed by
+  a writer.
 - A folder's interval starts again when the tool learns that an entry was added, removed or renamed.
 
-**So does the check for writers.** A file is only checked once the quiet interval has passed since the
-time that was noted for its last change, and if it still has the inode and ctime that were noted. A
-release may check one sooner. That they're noted rightly, and that a release only does so for a file
-that it hasn't seen change, is only tested.
+**The check for writers waits too.** A file is only checked once the quiet interval has passed since the
+time that was noted for its last change, and if it's still the same file with the same ctime. Only a
+release may check one sooner.
 
-**Links.** The tree's place is fixed before the build starts. Files are only listed and clamped below a
-folder that was found at that place, and no link is followed from that folder to a file.
+**A release's build goes first.** With `--release` and a command, nothing is clamped, and the tree isn't
+listed or watched, until the build has been seen to exit with 0. The command is all that follows TREE,
+less one `--` straight after it.
 
-**What it looks at.** Its code makes no call that reads a file's contents. Outside the tree, it only
-looks in order to find the tree, start the build, learn from /proc/self/fd which files it was given
-open, and write the report.
+**No link in the tree is followed to a file.** The tree's place is fixed before the build starts. Files
+are only listed and clamped below a folder that was found at that place, and no link is followed from
+that folder to a file.
 
-**The report.** The tool saves one file at most, and only once the run has been summed up. With
-`--report`, exit code 0 means that it handed this run's closing lines over to be saved as FILE, and
-that the save succeeded. That FILE then has all of those lines as they were printed, and nothing else,
-is only tested. It only saves after a check has found FILE to be outside the tree.
+**No file is read.** The tool's code makes no call that reads a file's contents. Outside the tree, it only
+looks in order to find the tree, start the build, learn from /proc/self/fd which files it was given open,
+and write the report.
 
-**Success.** An exit code of 0 means all of this:
+**The report is saved once.** The tool saves one file at most, and only after it has summed up the run and
+found FILE to be outside the tree. With `--report`, exit code 0 means that it handed this run's closing
+lines over to be saved as FILE, and that the save succeeded.
+
+**Exit code 0 means all of this.**
 - The build, if there's a command, was seen to exit with 0.
 - The tool listed the tree after that, and after its last clamp. The listing met no error, except for
   names that had gone.
 - Each file in that listing had no late time, or was a pipe, a socket or a device, or was unchanged.
-  That means that it had the same name, inode and ctime as before the build started.
+  That means that it was the same file, with the same name and ctime, as before the build started.
 - With `--release`, the listing had the folders too, including the tree's own. Nothing at all in it had
   a late modification time, and no file or link had a late access time.
 
-**Failure.** If the build exits with a code other than 0, the tool exits with that code. If a signal
-kills the build, the code is 128 plus the signal. If the build can't be started, the code isn't 0.
-
-**Working out paths is only tested,** in all of these rules. That covers which places TREE and FILE
-name, whether FILE is in the tree, which folder an entry belongs to, and that the tool's looks stay on
-those two paths.
+**A failed build fails the run.** If the build exits with a code other than 0, the tool exits with that
+code. If a signal kills the build, the code is 128 plus the signal. If the build can't be started, the
+code isn't 0.
 
 ## What's only tested
-That files and folders do get clamped, that unchanged files don't without `--release`, that a run ends,
-that a listing has every file and folder and describes it rightly, and that the command which runs is
-the one you gave. So are the summary, the signals, the reasons for refusing FILE, that a folder
-waits for nothing below it, that the tool reads all that the watch has queued after its last listing,
-and that a run fails if its tree is gone or its summary goes into the tree.
+- Files and folders do get clamped, unchanged files don't without `--release`, and a run comes to an end.
+- A listing has every file and folder, and describes each rightly. After the last one, the tool reads all
+  that the watch has queued, and starts again if the watch lost anything.
+- A file's changes are noted rightly, and start the interval again for its other hard links. A release
+  only checks a file early if it hasn't seen it change. A folder waits for nothing below it.
+- Paths are worked out rightly, which all of the proved rules rely on. That covers which places TREE and
+  FILE name, whether FILE is in the tree, which folder an entry belongs to, and that the tool's looks stay
+  on those two paths.
+- The command that runs is the one you gave, and signals are handled as NOTES.md says.
+- The closing lines are right, and FILE gets just those lines, or is refused for the reasons above.
+- A run fails if its tree is gone, or if its closing lines go to a file in the tree.
 
-The tests in src/ use a fake disk, compare the whole tool with a model of files and one of folders and
-links, in both modes, and fail file calls one at a time. The scripts in test/ use real processes,
-descriptors and working folders, a mapped file, a build of 50,000 files, and one that keeps swapping
-folders for links. They also release that large tree, compare two builds' tar archives, and check by
-access times that nothing was read. Others save a report of 20,000 lines, aim one at every short path
-around the tree, and have four runs share one. One stops the tool in its last listing, and rewrites a
-file behind up to 20,000 other changes.
+`stet prove` checks the proofs, and `stet test --scripts` runs all of the tests. Those in src/ use a fake
+disk. The ones in src/runs/ run the whole tool in both modes, compare it with two simple models, and fail
+its file calls one at a time. The scripts in test/ use real files and processes. They include a build of
+50,000 files, two releases whose tar archives have to match, a build that keeps swapping folders for links,
+and a rewrite in the middle of the last listing.
 
 ## Known limits
-Those that you're likeliest to meet come first. Three things that the tool does come up in them:
-- The *watch* is how Linux tells it of changes in the tree as they happen (inotify).
-- A *listing* is a look at every name in the tree. The tool makes one before it ends, since the watch
-  misses some changes.
-- The *check for writers* asks Linux whether any program has a file open for writing.
+Those that you're likeliest to meet come first.
 
 ### In ordinary builds
 - **Without `--release`, a clamp can mislead `make`.** A library that's rebuilt and clamped looks no

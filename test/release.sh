@@ -5,6 +5,16 @@
 # A shell function for the builds, which names each of its arguments that's late.
 late='late() { for n; do test $(stat -c %Y $n) -gt 1000000000 && echo $n late; done; }'
 
+# The example in README.md, with no other options.
+start_afresh
+rmdir out
+(options=
+  expect_run 0 '' '2 clamped, 0 skipped (0 already early, 0 unchanged, 0 special), 0 still busy, 0 failed' \
+    --release --epoch 1700000000 dist -- sh -c 'mkdir -p dist && date > dist/stamp'
+  [ "$(stat -c %Y dist dist/stamp | uniq)" = 1700000000 ] || fail "the example's tree wasn't clamped"
+  export SOURCE_DATE_EPOCH=1700000000
+  expect_run 0 '' '0 clamped, 2 skipped (2 already early, 0 unchanged, 0 special)' --release dist)
+
 # Nothing is clamped during the build, and everything after it. A second release has nothing to do.
 start_afresh
 mkdir out/lib src
