@@ -1,7 +1,7 @@
 # Notes
 
 ## Rules that must always hold
-With `--release`, rules 1 to 6 are about folders too, except that listing a folder raises its access
+With `--release`, rules 1, 2 and 4 are about folders too, except that listing a folder raises its access
 time. The rules on times are about the tree, so a report outside it has the time of its writing.
 A rule that has known limits names their heading under "Known limits" in README.md. The owner has
 accepted those.
@@ -16,8 +16,8 @@ accepted those.
    a change during the tool's last listing of the tree, however many or long the names are. Limits:
    "Races".
 5. With `--release`, exit code 0 means that nothing in the tree, its own folder included, has a
-   modification time after the epoch, and that no file or link has a late access time. Limits: a job that's
-   left running, under "In ordinary builds", and also "Odd paths" and "Races".
+   modification time after the epoch, and that no file or link has a late access time. Limits: a job
+   that's left running, under "In ordinary builds", and also "Odd paths" and "Races".
 6. No symbolic link is followed out of the tree. Limits: "Races".
 7. With `--release` and a command, no time is changed unless the build has already exited with 0.
    Limits: links on FILE's path, under "Odd paths".

@@ -90,6 +90,8 @@ pub fn Follower.wait(edit self) -> List<Change> {
 
   _ = tasks.sleep(gathering_time)
   changes = @watcher.wait(tick)
+
+  // A whole tick of silence means that no look is ahead of the watch, which `OldFiles` goes by.
   if changes is none { @files.note_silence() }
   changes else []
 }
